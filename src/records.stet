@@ -1,0 +1,76 @@
+// Records, the updates that change them, and the private pieces into which they're split.
+import bytes { Bytes }
+import ./worst { Case, Keep, Worst }
+
+// Updates of one kind give the same result in any order. Updates of different kinds may not.
+pub type Kind = add | max | worst
+
+pub type Update = add(Int) | max(Int) | worst(Case)
+
+pub fn Update.kind(self) -> Kind {
+  match self {
+    :add(_) => :add
+    :max(_) => :max
+    :worst(_) => :worst
+  }
+}
+
+// A worker that adds to its piece can't see the total, so it couldn't refuse an overflow. The
+// number is therefore twice as wide as an amount, and only overflows after 2^64 additions.
+pub data Record { number: i128? = none, worst: Worst = Worst.new() }
+
+pub Record is Bytes
+
+fn Record.add(edit self, amount: i128) { @number = (@number else 0) + amount }
+
+fn Record.raise(edit self, value: Int) { @number = max(@number else i128(value), i128(value)) }
+
+pub fn Record.apply(edit self, update: Update, keep: Keep) {
+  match update {
+    :add(amount) => @add(amount)
+    :max(value) => @raise(value)
+    :worst(case) => @worst.insert(case, keep)
+  }
+}
+
+// All that one worker did to one split record in one phase.
+pub type Piece = sum(i128) | peak(Int) | cases(Worst)
+
+pub fn Piece.kind(self) -> Kind {
+  match self {
+    :sum(_) => :add
+    :peak(_) => :max
+    :cases(_) => :worst
+  }
+}
+
+// Returns a piece that holds just this update.
+pub fn Piece.of(update: Update, keep: Keep) -> Piece {
+  match update {
+    :add(amount) => :sum(amount)
+    :max(value) => :peak(value)
+    :worst(case) => {
+      var list = Worst.new()
+      list.insert(case, keep)
+      :cases(list)
+    }
+  }
+}
+
+pub fn Piece.absorb(edit self, update: Update, keep: Keep) {
+  require update.kind() == @kind()
+
+  match update {
+    :add(amount) => if edit self is :sum(sum) { sum += amount }
+    :max(value) => if edit self is :peak(peak) { peak = max(peak, value) }
+    :worst(case) => if edit self is :cases(list) { list.insert(case, keep) }
+  }
+}
+
+pub fn Record.rejoin(edit self, piece: Piece, keep: Keep) {
+  match piece {
+    :sum(sum) => @add(sum)
+    :peak(peak) => @raise(peak)
+    :cases(list) => @worst.merge(list, keep)
+  }
+}
