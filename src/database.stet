@@ -1,0 +1,81 @@
+// Keeps a store in a folder, as a write-ahead log of batches.
+import bytes { Bytes }
+import error
+import server/wal
+import ./stores { Batch, Store }
+import ./worst { Keep }
+
+const log_name = "commits"
+const records_per_checkpoint_batch = 4096
+
+// A log has one `created`, and then batches.
+type Entry = created(keep: Keep) | batch(Batch)
+
+Entry is Bytes { is_saved = true }
+
+// Returns false if the record can't be the next in a log.
+fn replay(edit replayed: Store?, record: [u8]) -> Bool {
+  match take (bytes.try_decode<Entry>(record) else return false) {
+    :created(keep) => {
+      if replayed is not none { return false }
+      replayed = Store.new(keep)
+    }
+    :batch(batch) => {
+      edit store = replayed else return false
+      store.apply(batch)
+    }
+  }
+
+  true
+}
+
+// Only one process at a time can have a folder's Database open.
+pub unique type Database { pub readonly store: Store, log: wal.BlockingLog }
+
+// Recovers the store that's in the folder. If there's none, it creates one with this `keep`.
+pub fn open(folder: Path, keep: Keep) -> Database {
+  var replayed: Store? = none
+  var log = wal.open_blocking(folder, log_name, record => replay(edit replayed, record))
+
+  // Otherwise a power failure could undo commits that were just replayed.
+  if not log.is_ok() {
+    fail error.other("there's no room on the disk to recover the log")
+  }
+
+  if replayed is none { log.append(bytes.encode(Entry.created(keep))) }
+  Database { store: replayed else Store.new(keep), log }
+}
+
+// The log is compacted once it has grown by this much, or by the store's size if that's more.
+pub fn Database.set_checkpoint_size(edit self, size: Size) { @log.set_checkpoint_size(size) }
+
+// Makes the batch durable, and only then applies it, which rejoins its pieces. So a kill during the
+// rejoin loses nothing but memory, and the next `open` rejoins the same pieces from the log.
+pub fn Database.commit(edit self, take batch: Batch) {
+  entry = Entry.batch(batch)
+  @log.append(bytes.encode(entry))
+  if take entry is :batch(logged) { @store.apply(logged) }
+
+  @log.checkpoint_if_due(put => {
+    put(bytes.encode(Entry.created(@store.keep)))
+    @store.dump(records_per_checkpoint_batch, part => put(bytes.encode(Entry.batch(part))))
+  })
+}
+
+// Reads the store without changing or locking it. Returns none if its creation was interrupted.
+pub fn read(folder: Path) -> Store? {
+  loop {
+    var replayed: Store? = none
+
+    // `busy` means that a writer compacted the log under this reader.
+    wal.read(
+      folder,
+      log_name,
+      record => replay(edit replayed, record),
+    ) catch error.Error { cause: :busy, .. } {
+      continue
+    }
+
+    return replayed
+  }
+}

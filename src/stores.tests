@@ -1,0 +1,32 @@
+fn progress(worker: Str, count: Size) -> (Text, Job) {
+  ("monday", Job { digest: [7; 32], total: 9, committed: Map.of_pairs([(copy worker, count)]) })
+}
+
+test "a batch replaces whole records and rejoins pieces" {
+  var store = Store.new(3)
+  store.apply(Batch { records: [("a", Record { number: 1 }), ("b", Record { number: 2 })] })
+  store.apply(Batch {
+    records: [("a", Record { number: 10 })],
+    pieces: [("b", :sum(5)), ("new", :peak(-4)), ("b", :sum(6))],
+  })
+
+  expect ["a", "b", "new"].map(key => store.record(key).number) == [10, 13, -4]
+}
+
+test "a worker that a batch leaves out keeps its count" {
+  var store = Store.new(3)
+  for (worker, count) in [("ann", 2), ("bob", 3), ("ann", 4)] {
+    store.apply(Batch { jobs: [progress(worker, count)] })
+  }
+
+  expect store.jobs["monday"].committed_count() == 7
+}
+
+type BatchSize = Int where 1 <= it <= 3
+
+test "a dump rebuilds the store" (records: List<(Text, Record)>, size: BatchSize) {
+  var store = Store.new(3), rebuilt = Store.new(3)
+  store.apply(Batch { jobs: [progress("ann", 2), progress("bob", 1)], records })
+  store.dump(size, batch => rebuilt.apply(batch))
+  expect rebuilt == store
+}
