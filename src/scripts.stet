@@ -16,6 +16,8 @@ pub data Transaction { line: Int, steps: List<Step> }
 pub data Worker { name: Text, transactions: List<Transaction> }
 pub data Script { job: Text, digest: [u8; 32], keys: List<Text>, workers: List<Worker> }
 
+pub fn Script.transaction_count(self) -> Size { @workers.sum(worker => worker.transactions.size) }
+
 pub table Problem | message: LogLine {
   no_job          | "a script begins with: job NAME"
   no_worker       | "expected WORKER: OPERATION; OPERATION ..."

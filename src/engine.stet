@@ -1,0 +1,75 @@
+// Runs a script's workers side by side, in phases, and logs each phase as one batch.
+import cores
+import ./database { Database }
+import ./scripts { Script, Worker }
+import ./slots { Slot, Slots }
+import ./stores { Batch, Job, Store }
+import ./turns { Turn }
+
+pub type PhaseLength = Size where it >= 1
+
+// The store has a job of this name, which came from another script.
+pub data NameTaken {}
+
+// A phase that's on disk. It has a turn for each worker that had work left.
+pub data Outcome { workers: List<Size>, turns: List<Turn> }
+
+// Returns how many of each worker's transactions earlier runs have committed.
+fn resume(store: Store, script: Script) -> List<Size> {
+  job = store.jobs.get(script.job) else return List.filled(script.workers.size, 0)
+  if job.digest != script.digest { fail NameTaken {} }
+  script.workers.map(worker => job.committed.get(worker.name) else 0)
+}
+
+type Run { script: read Script, committed: List<Size>, slots: List<Slot> }
+
+fn Run.is_unfinished(self, worker: Size) -> Bool {
+  @committed[worker] < @script.workers[worker].transactions.size
+}
+
+fn Run.run_turns(edit self, workers: [Size], length: PhaseLength, store: Store) -> List<Turn> {
+  queues = workers.map(
+    worker => @script.workers[worker].transactions[@committed[worker]..].first_items(length)
+  )
+  with Slots = edit @slots { cores.map(queues, queue => turns.run(queue, store.keep)) }
+}
+
+// Moves the workers past their turns, and returns what has to be logged for them.
+fn Run.end_turns(edit self, outcome: Outcome) -> Batch {
+  var job = Job { digest: @script.digest, total: @script.transaction_count() }, batch = Batch {}
+  for at, turn in outcome.turns {
+    worker = outcome.workers[at]
+    @committed[worker] += turn.committed
+    job.committed[@script.workers[worker].name] = @committed[worker]
+    for key in turn.changed {
+      batch.records.push((@script.keys[key], @slots[key].take_change()))
+    }
+  }
+
+  batch.jobs.push((@script.job, job))
+  batch
+}
+
+// Runs what's left of the script, and passes each phase to `report` once it's durable.
+pub fn run<E>(
+  edit database: Database,
+  script: Script,
+  length: PhaseLength,
+  report: fn(Outcome) fails E,
+) {
+  var running = Run {
+    script,
+    committed: resume(database.store, script),
+    slots: script.keys.map(key => Slot.new(database.store.record(key))),
+  }
+
+  var workers = List.filled_by(script.workers.size, worker => Size(worker))
+  loop {
+    workers.retain(worker => running.is_unfinished(worker))
+    if workers.is_empty() { return }
+
+    outcome = Outcome { workers, turns: running.run_turns(workers, length, database.store) }
+    database.commit(running.end_turns(outcome))
+    report(outcome)
+  }
+}
