@@ -6,7 +6,7 @@ import ./slots { Slot, Slots }
 import ./stores { Batch, Job, Store }
 import ./turns { Turn }
 
-pub type PhaseLength = Size where it >= 1
+pub type PhaseLength = Int where it >= 1
 
 // The store has a job of this name, which came from another script.
 pub data NameTaken {}
@@ -68,7 +68,11 @@ pub fn run<E>(
     workers.retain(worker => running.is_unfinished(worker))
     if workers.is_empty() { return }
 
-    outcome = Outcome { workers, turns: running.run_turns(workers, length, database.store) }
+    outcome = Outcome {
+      workers: copy workers,
+      turns: running.run_turns(workers, length, database.store),
+    }
+
     database.commit(running.end_turns(outcome))
     report(outcome)
   }

@@ -3,7 +3,7 @@
 import bytes { Bytes }
 
 // How many cases a list keeps.
-pub type Keep = Size where it >= 1
+pub type Keep = Int where it >= 1
 
 pub data Case { delay: Int, label: Text }
 
