@@ -5,9 +5,9 @@ with Fs, Disk, FileInfo, FileControl = FakeDisk.new()
 data Stopped {}
 
 // Returns the numbers that the script's `get`s saw.
-fn run_script(edit db: Database, text: Str, length: PhaseLength) -> List<i128?> {
+fn run_script(edit db: Database, text: Str, length: phases.Length) -> List<i128?> {
   var seen = List<i128?>()
-  run(edit db, scripts.parse(text), length, outcome => {
+  run(edit db, scripts.parse(text), Policy { length }, outcome => {
     for turn in outcome.turns {
       seen.append(turn.readings.map(reading => reading.record.number))
     }
@@ -27,7 +27,12 @@ test "a worker sees its own updates, in order, and those of earlier jobs" {
 test "a job that was stopped goes on where it left off, and then does nothing more" {
   var db = database.open("db", 3)
   text = "job j\na: add k 1\na: add k 10\nb: add k 100\na: add k 1000"
-  expect run(edit db, scripts.parse(text), 1, _ => fail Stopped {}) fails Stopped {}
+  expect run(
+    edit db,
+    scripts.parse(text),
+    Policy { length: 1 },
+    _ => fail Stopped {},
+  ) fails Stopped {}
   expect db.store.record("k").number == 101
   for _ in 0..2 {
     _ = run_script(edit db, text, 1)

@@ -4,7 +4,9 @@ import error
 import io
 import system
 import ./database
-import ./engine { PhaseLength }
+import ./engine
+import ./phases
+import ./planner { Policy }
 import ./reports
 import ./scripts { Script }
 import ./stores { Store }
@@ -19,9 +21,9 @@ type Command =
   | jobs(store: cli.File)                               // print how much of each job is committed
 
 data RunOptions {
-  keep: Keep?,                  // how many worst cases the lists of a new store keep, if not 10
-  phase: PhaseLength = 10_000,  // the most transactions that a worker runs in a phase
-  checkpoint: Size = 4 << 20,   // compact the log once it has grown by at least this many bytes
+  keep: Keep?,                    // how many worst cases the lists of a new store keep, if not 10
+  phase: phases.Length = 10_000,  // the most transactions that a worker runs in a phase
+  checkpoint: Size = 4 << 20,     // compact the log once it has grown by at least this many bytes
 }
 
 Command is cli.Cli
@@ -47,7 +49,7 @@ fn run(folder: Path, script: Script, options: RunOptions) {
 
   db.set_checkpoint_size(options.checkpoint)
   var committed = 0
-  engine.run(edit db, script, options.phase, outcome => {
+  engine.run(edit db, script, Policy { length: options.phase }, outcome => {
     committed += outcome.turns.sum(turn => turn.committed)
     print(reports.phase_lines(script, outcome))
   }) catch e {

@@ -12,7 +12,7 @@ pub fn Job.committed_count(self) -> Int { @committed.values().sum() }
 // What one phase committed. The jobs' counts travel with the changes, so that a crash can't
 // separate them.
 pub data Batch {
-  jobs: List<(Text, Job)> = [],        // Each lists only the workers that advanced.
+  jobs: List<(Text, Job)> = [],        // Each lists only the workers that had a turn.
   records: List<(Text, Record)> = [],  // These are the new values of records that weren't split.
   pieces: List<(Text, Piece)> = [],
 }
