@@ -6,6 +6,7 @@ import system
 import ./database
 import ./engine
 import ./phases
+import ./pins { Pin }
 import ./planner { Policy }
 import ./reports
 import ./scripts { Script }
@@ -23,10 +24,12 @@ type Command =
 data RunOptions {
   keep: Keep?,                    // how many worst cases the lists of a new store keep, if not 10
   phase: phases.Length = 10_000,  // the most transactions that a worker runs in a phase
+  split: List<Pin>,               // split a record whether or not it's contested, as in add:KEY
   checkpoint: Size = 4 << 20,     // compact the log once it has grown by at least this many bytes
 }
 
 Command is cli.Cli
+RunOptions is cli.Cli { split as "--split KIND:KEY" }
 
 type Failure = refused(Text) | unusable(Text) | store_failed(Text) | output_lost(Text)
 
@@ -41,7 +44,19 @@ fn read_script(file: cli.File) -> Script {
   scripts.parse(text) catch e { fail Failure.refused("line {e.line}: {e.problem.message}") }
 }
 
+fn policy_for(script: Script, options: RunOptions) -> Policy {
+  pinned = pins.resolve(options.split, script) catch problem {
+    fail Failure.unusable(match problem {
+      :unused(key) => "can't split {key}, which the script doesn't use"
+      :two_kinds(key) => "can't split {key} for two kinds of operation"
+    })
+  }
+
+  Policy { length: options.phase, pinned }
+}
+
 fn run(folder: Path, script: Script, options: RunOptions) {
+  policy = policy_for(script, options)
   var db = database.open(folder, options.keep else default_keep) catch e { fail store_failure(e) }
   if options.keep is some(keep) and keep != db.store.keep {
     fail Failure.refused("this store was made with --keep {db.store.keep}, which can't be changed")
@@ -49,7 +64,7 @@ fn run(folder: Path, script: Script, options: RunOptions) {
 
   db.set_checkpoint_size(options.checkpoint)
   var committed = 0
-  engine.run(edit db, script, Policy { length: options.phase }, outcome => {
+  engine.run(edit db, script, policy, outcome => {
     committed += outcome.turns.sum(turn => turn.committed)
     print(reports.phase_lines(script, outcome))
   }) catch e {

@@ -1,5 +1,7 @@
 // These tests run the real main on a simulated machine.
 import server/scenarios { CommandResult, run_command, start_command, write_file }
+import ./model { Observed, Submission }
+import ./records
 
 const monday = """
   job monday
@@ -67,4 +69,84 @@ test "a run says so if its output is lost" with scenarios {
     process.close_output()
     expect process.wait_for_exit(1m) == 4
   })
+}
+
+test "a reader of a split record waits, and then sees every piece" with scenarios {
+  with_tool(() => {
+    write_file("reader", monday + "\ncat: get eu.matches; get eu.slow")
+    expect run_command("run db reader --split add:eu.matches --split worst:eu.slow").stdout == """
+      split phase: 3 committed
+        split eu.matches for add, as you asked for it; rejoined 3 updates in 2 pieces
+        split eu.slow for worst, as you asked for it; rejoined 3 updates in 2 pieces
+        bob, line 4: bob.matches = 1
+        cat, line 5: waits for eu.matches
+      joined phase: 1 committed
+        cat, line 5: eu.matches = 3
+        cat, line 5: eu.slow = [95 m3, 87 m1, 40 m2]
+      job monday is complete: 4 committed now, 0 earlier
+
+      """
+  })
+}
+
+test "an update of another kind waits too" with scenarios {
+  with_tool(() => {
+    write_file("mixed", "job mixed\nann: max k 5\nbob: add k 1\nbob: add k 1")
+    expect run_command("run db mixed --split add:k").stdout.contains("ann, line 2: waits for k")
+    expect run_command("show db").stdout == "k = 5\n"
+  })
+}
+
+test "a split that can't be made is refused" with scenarios {
+  with_tool(() => {
+    expect run_command("run db monday --split add:eu.peak --split max:eu.peak")
+      == failure(2, "can't split eu.peak for two kinds of operation")
+    expect run_command("run db monday --split add:us.peak")
+      == failure(2, "can't split us.peak, which the script doesn't use")
+    for pin in ["get:eu.peak", "eu.peak"] {
+      expect run_command("run db monday --split {pin}").stderr.contains("must be add:KEY")
+    }
+  })
+}
+
+type Submissions = List<Submission> where 1 <= it.size <= 8
+type ShortPhase = Int where 1 <= it <= 3
+
+fn pin_option(key: Str, kind: records.Kind?, script: Str) -> Text {
+  if kind is some(pinned) and script.contains(" {key}") {
+    " --split {pinned.name}:{key}"
+  } else {
+    ""
+  }
+}
+
+test "whatever is split, the result is that of running the transactions one at a time" (
+  submissions: Submissions,
+  phase: ShortPhase,
+  x: records.Kind?,
+  y: records.Kind?,
+) with scenarios {
+  script = model.script_of(submissions)
+  options =
+    "--keep {model.keep} --phase {phase}{pin_option("x", x, script)}{pin_option("y", y, script)}"
+  with_tool(() => {
+    write_file("script", script)
+    ran = run_command("run db script {options}")
+    expect ran.exit_code == 0
+    shown = run_command("show db x y").stdout
+    expect Observed { submissions, printed: ran.stdout, shown }.has_serial_order()
+  })
+}
+
+test "the model notices a lost update and a stale reading" {
+  submissions = [Submission { who: :ann, operations: [:add(:x, 1), :get(:x)] }]
+  for (reading, last, is_right) in [("1", "1", true), ("none", "1", false), ("1", "none", false)] {
+    observed = Observed {
+      submissions: copy submissions[..],
+      printed: "  ann, line 2: x = {reading}\n",
+      shown: "x = {last}\ny = none\n",
+    }
+
+    expect observed.has_serial_order() == is_right
+  }
 }

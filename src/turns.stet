@@ -81,3 +81,21 @@ pub fn run(transactions: [Transaction], phase: Phase, keep: Keep) -> Turn {
 
   turn
 }
+
+// How all the workers together used a split record in a phase.
+pub data Usage { pieces: Int = 0, updates: Int = 0, waits: Int = 0 }
+
+pub fn usages(turns: [Turn]) -> Map<KeyId, Usage> {
+  var by_key = Map<KeyId, Usage>()
+  for turn in turns {
+    for key, share in turn.shares {
+      edit usage = by_key.get_or_insert(key, Usage {})
+      usage.pieces += 1
+      usage.updates += share.updates
+    }
+
+    if turn.wait is some(wait) { by_key.get_or_insert(wait.key, Usage {}).waits += 1 }
+  }
+
+  by_key
+}
