@@ -1,4 +1,5 @@
 // A phase says which records are split, and so which transactions can run in it.
+import splitmix
 import ./records { Kind }
 import ./scripts { KeyId, Step, Transaction }
 
@@ -11,7 +12,17 @@ pub type Reason = asked_for
 pub data Split { kind: Kind, reason: Reason }
 
 // A phase with no splits is a joined phase.
-pub data Phase { length: Length, splits: Map<KeyId, Split> = Map() }
+pub data Phase {
+  length: Length,
+  splits: Map<KeyId, Split> = Map(),
+  // One transaction in this many looks for conflicts, or none if it's 0.
+  sample_interval: Size = 0,
+}
+
+// The line is hashed, since a fixed stride would miss records in a script that repeats a pattern.
+pub fn Phase.is_sampled(self, line: Int) -> Bool {
+  @sample_interval > 0 and splitmix.mix(u64.wrap(line)) % u64(@sample_interval) == 0
+}
 
 pub fn Phase.is_joined(self) -> Bool { @splits.is_empty() }
 
@@ -19,11 +30,7 @@ pub type Route = to_slot | to_piece | must_wait
 
 pub fn Phase.route(self, step: Step) -> Route {
   split = @splits.get(step.key) else return :to_slot
-  if step.action is :update(update) and update.kind() == split.kind {
-    :to_piece
-  } else {
-    :must_wait
-  }
+  if step.action.kind() == split.kind { :to_piece } else { :must_wait }
 }
 
 // Returns the split record that keeps a transaction from running in this phase, if there is one.

@@ -15,3 +15,10 @@ test "a split record takes only its own kind of update" {
 test "nothing waits in a joined phase" (transaction: Transaction) {
   expect Phase { length: 1 }.blocker(transaction) is none
 }
+
+test "about one transaction in the interval is sampled, even of every fourth line" {
+  lines = List.filled_by(8000, at => 4 * at)
+  expect 900 < lines.count(line => Phase { length: 1, sample_interval: 8 }.is_sampled(line)) < 1100
+  expect lines.all(line => Phase { length: 1, sample_interval: 1 }.is_sampled(line))
+  expect not lines.any(line => Phase { length: 1 }.is_sampled(line))
+}

@@ -4,7 +4,7 @@
 //     ann: add eu.matches 1; max eu.peak 87; worst eu.slow 87 match-17
 //     bob: get eu.matches
 import sha256
-import ./records { Update }
+import ./records { Kind, Update }
 import ./worst { Case }
 
 // A record's position in its script's `keys`.
@@ -15,6 +15,11 @@ pub data Step { key: KeyId, action: Action }
 pub data Transaction { line: Int, steps: List<Step> }
 pub data Worker { name: Text, transactions: List<Transaction> }
 pub data Script { job: Text, digest: [u8; 32], keys: List<Text>, workers: List<Worker> }
+
+// A `get` has no kind.
+pub fn Action.kind(self) -> Kind? {
+  if self is :update(update) { update.kind() } else { none }
+}
 
 pub fn Script.transaction_count(self) -> Size { @workers.sum(worker => worker.transactions.size) }
 

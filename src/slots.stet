@@ -6,19 +6,25 @@ import ./worst { Keep }
 pub port Slots {
   read(key: Int) -> Record
 
+  // This changes with every update.
+  version(key: Int) -> Int
+
   // Returns true for the slot's first update since `take_change`.
   apply(key: Int, update: Update, keep: Keep) -> Bool
 }
 
-pub locked type Slot { record: Record, is_changed: Bool = false }
+pub locked type Slot { record: Record, version: Int = 0, is_changed: Bool = false }
 
 pub fn Slot.new(take record: Record) -> Slot { Slot { record } }
 
 pub Slot is Slots {
   fn read(self, _key: Int) -> Record { @record }
 
+  fn version(self, _key: Int) -> Int { @version }
+
   fn apply(edit self, _key: Int, update: Update, keep: Keep) -> Bool {
     @record.apply(update, keep)
+    @version += 1
     not replace(edit @is_changed, true)
   }
 }

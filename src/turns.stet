@@ -1,6 +1,6 @@
 // One worker's turn: the transactions that it runs in one phase, while the others run theirs.
 import ./phases { Phase }
-import ./records { Piece, Record, Update }
+import ./records { Kind, Piece, Record, Update }
 import ./scripts { KeyId, Transaction }
 import ./slots { Slots }
 import ./worst { Keep }
@@ -14,12 +14,17 @@ pub data Share { piece: Piece, updates: Int }
 // The transaction at which a worker stopped, and the split record that stopped it.
 pub data Wait { line: Int, key: KeyId }
 
+// Another worker changed the record while a sampled transaction was on its way to lock it. `kind`
+// is what that transaction came to do, and is none for a `get`.
+pub data Conflict { key: KeyId, kind: Kind? }
+
 // Nothing here is durable until the phase has been logged.
 pub data Turn {
   committed: Size = 0,
   readings: List<Reading> = [],
   changed: List<KeyId> = [],  // These are the slots that this worker was the first to change.
   shares: Map<KeyId, Share> = Map(),
+  conflicts: List<Conflict> = [],
   wait: Wait? = none,
 }
 
@@ -32,22 +37,41 @@ fn Turn.update_piece(edit self, key: KeyId, update: Update, keep: Keep) {
   }
 }
 
+// The steps of a transaction that go to slots. The lists are reused, to spare the allocator.
+type SharedSteps {
+  keys: List<Int> = [],
+  positions: List<Size> = [],
+  versions: List<Int> = [],  // These are from before the locks were taken, and only in a sample.
+}
+
+fn SharedSteps.add(edit self, key: KeyId, position: Size, is_sampled: Bool) {
+  @keys.push(key)
+  @positions.push(position)
+  if is_sampled { @versions.push(Slots.version(key)) }
+}
+
+fn SharedSteps.clear(edit self) {
+  @keys.clear()
+  @positions.clear()
+  @versions.clear()
+}
+
 // Holding all the locks at once makes the transaction atomic. It can't abort, so it never retries.
-// `shared` has the positions of the steps that need slots, and `locks` has their keys.
-fn Turn.update_slots(
-  edit self,
-  transaction: Transaction,
-  shared: [Size],
-  locks: [Int],
-  keep: Keep,
-) {
-  atomic Slots[..locks] {
-    for at, key in locks {
-      match transaction.steps[shared[at]].action {
-        :get => {
-          record = Slots.read(key)
-          @readings.push(Reading { line: transaction.line, key, record })
-        }
+fn Turn.update_slots(edit self, transaction: Transaction, shared: SharedSteps, keep: Keep) {
+  keys = shared.keys[..]
+  atomic Slots[..keys] {
+    for at, key in keys {
+      if shared.versions.get(at) is some(version) and Slots.version(key) != version {
+        @conflicts.push(Conflict {
+          key,
+          kind: transaction.steps[shared.positions[at]].action.kind(),
+        })
+      }
+    }
+
+    for at, key in keys {
+      match transaction.steps[shared.positions[at]].action {
+        :get => @readings.push(Reading { line: transaction.line, key, record: Slots.read(key) })
         :update(update) => if Slots.apply(key, update, keep) { @changed.push(key) }
       }
     }
@@ -56,7 +80,7 @@ fn Turn.update_slots(
 
 // Runs the transactions in order, up to the first that has to wait for the joined phase.
 pub fn run(transactions: [Transaction], phase: Phase, keep: Keep) -> Turn {
-  var turn = Turn {}, shared = List<Size>(), locks = List<Int>()
+  var turn = Turn {}, shared = SharedSteps {}
   for transaction in transactions {
     if phase.blocker(transaction) is some(key) {
       turn.wait = Wait { line: transaction.line, key }
@@ -65,17 +89,16 @@ pub fn run(transactions: [Transaction], phase: Phase, keep: Keep) -> Turn {
 
     // Nobody can see a piece during the phase, so pieces needn't change under the locks.
     shared.clear()
-    locks.clear()
+    is_sampled = phase.is_sampled(transaction.line)
     for at, step in transaction.steps {
       if step.action is :update(update) and phase.route(step) is :to_piece {
         turn.update_piece(step.key, update, keep)
       } else {
-        shared.push(at)
-        locks.push(step.key)
+        shared.add(step.key, at, is_sampled)
       }
     }
 
-    turn.update_slots(transaction, shared, locks, keep)
+    turn.update_slots(transaction, shared, keep)
     turn.committed += 1
   }
 

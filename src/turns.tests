@@ -1,3 +1,4 @@
+import cores
 import ./phases { Split }
 import ./slots { Slot }
 
@@ -36,4 +37,43 @@ test "a transaction that has to wait does nothing, and nor do those after it" {
   }
 
   expect table[1].take_change() == Record {}
+}
+
+test "a sampled transaction notes a record that changed on its way to the locks, and commits" {
+  transaction = scripts.parse("job j\nw: add hot 1; add cold 1; get hot").workers[0].transactions[0]
+  is_sampled = each(true, false)
+  var table = List.filled_by(2, _ => Slot.new(Record {})), turn = Turn {}, shared = SharedSteps {}
+  with Slots = edit table {
+    for at, step in transaction.steps { shared.add(step.key, at, is_sampled) }
+    _ = Slots.apply(0, :add(10), 3)  // Another worker gets there first.
+    turn.update_slots(transaction, shared, 3)
+  }
+
+  noted: List<Conflict> = [Conflict { key: 0, kind: :add }, Conflict { key: 0, kind: none }]
+  expect turn.conflicts == if is_sampled { noted } else { [] }
+  expect turn.readings[0].record.number == 11
+}
+
+// Every transaction is sampled, and the workers run in many orders.
+fn conflicts_of(lines: Str) -> List<Conflict> {
+  script = scripts.parse("job j\n{lines.repeat(3)}")
+  phase = Phase { length: 3, sample_interval: 1 }
+  var table = script.keys.map(_ => Slot.new(Record {}))
+  ended = with Slots = edit table {
+    simulate(
+      only: [],
+      () => cores.map(script.workers, worker => run(worker.transactions, phase, 3)),
+    )
+  }
+
+  ended.flat_map(turn => copy turn.conflicts)
+}
+
+test "workers conflict only on the record that they share" {
+  conflicts = conflicts_of("a: max hot 1; add a 1\nb: max hot 2; add b 1\nc: max hot 3; add c 1\n")
+  expect conflicts.all(conflict => conflict == Conflict { key: 0, kind: :max })
+}
+
+test "a worker doesn't conflict with itself, and readers don't with each other" {
+  expect conflicts_of("a: add own 1; add own 1; get own; get k\nb: get k\n").is_empty()
 }
