@@ -7,7 +7,7 @@ import ./database
 import ./engine
 import ./phases
 import ./pins { Pin }
-import ./planner { Policy }
+import ./planner { Policy, Threshold }
 import ./reports
 import ./scripts { Script }
 import ./stores { Store }
@@ -22,10 +22,12 @@ type Command =
   | jobs(store: cli.File)                               // print how much of each job is committed
 
 data RunOptions {
-  keep: Keep?,                    // how many worst cases the lists of a new store keep, if not 10
+  keep: Keep?,  // how many worst cases the lists of a new store keep, if not 10
   phase: phases.Length = 10_000,  // the most transactions that a worker runs in a phase
-  split: List<Pin>,               // split a record whether or not it's contested, as in add:KEY
-  checkpoint: Size = 4 << 20,     // compact the log once it has grown by at least this many bytes
+  sample: Size = 8,  // look for conflicts in one of every N transactions, or in none if N is 0
+  threshold: Threshold = 8,  // split a record after this many sampled conflicts in a phase
+  split: List<Pin>,  // split a record whether or not it's contested, as in add:KEY
+  checkpoint: Size = 4 << 20,  // compact the log once it has grown by at least this many bytes
 }
 
 Command is cli.Cli
@@ -52,7 +54,12 @@ fn policy_for(script: Script, options: RunOptions) -> Policy {
     })
   }
 
-  Policy { length: options.phase, pinned }
+  Policy {
+    length: options.phase,
+    sample_interval: options.sample,
+    threshold: options.threshold,
+    pinned,
+  }
 }
 
 fn run(folder: Path, script: Script, options: RunOptions) {

@@ -76,8 +76,8 @@ test "a reader of a split record waits, and then sees every piece" with scenario
     write_file("reader", monday + "\ncat: get eu.matches; get eu.slow")
     expect run_command("run db reader --split add:eu.matches --split worst:eu.slow").stdout == """
       split phase: 3 committed
-        split eu.matches for add, as you asked for it; rejoined 3 updates in 2 pieces
-        split eu.slow for worst, as you asked for it; rejoined 3 updates in 2 pieces
+        split eu.matches for add (asked for), rejoined 3 updates in 2 pieces
+        split eu.slow for worst (asked for), rejoined 3 updates in 2 pieces
         bob, line 4: bob.matches = 1
         cat, line 5: waits for eu.matches
       joined phase: 1 committed

@@ -6,7 +6,10 @@ import ./scripts { KeyId, Step, Transaction }
 // The most transactions that each worker runs.
 pub type Length = Int where it >= 1
 
-pub type Reason = asked_for
+pub type Reason =
+  | asked_for
+  | contested(conflicts: Int, out_of: Int)  // The sampled conflicts of this kind, and of any.
+  | still_busy(updates: Int, workers: Int)  // How it was used in the last split phase.
 
 // A record has just one Split in a phase, and so just one kind.
 pub data Split { kind: Kind, reason: Reason }

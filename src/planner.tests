@@ -1,3 +1,5 @@
+import ./turns { Conflict, Share, Wait }
+
 test "with nothing to split, every phase is joined" {
   var planner = Planner.new(Policy { length: 160 })
   for _ in 0..3 {
@@ -14,4 +16,77 @@ test "phases alternate, and the joined one is short unless every worker waited e
     expect planner.phase == Phase { length: joined }
     planner.advance([Turn { committed: joined }])
   }
+}
+
+fn conflicting(key: KeyId, kind: Kind?, count: Size) -> Turn {
+  Turn { conflicts: List.filled(count, Conflict { key, kind }) }
+}
+
+fn adding(key: KeyId, updates: Int) -> Turn {
+  Turn { committed: 160, shares: Map.of_pairs([(key, Share { piece: :sum(0), updates })]) }
+}
+
+fn waiting(key: KeyId) -> Turn { Turn { wait: Wait { line: 2, key } } }
+
+// Returns a planner whose first phase had these turns.
+fn after_first_phase(ended: [Turn]) -> Planner {
+  var planner = Planner.new(Policy { length: 160, threshold: 4 })
+  planner.advance(ended)
+  planner
+}
+
+// Record 0 is split for `add`. Returns what's split after a phase of these turns and a joined one.
+fn splits_after(ended: [Turn]) -> List<(KeyId, Split)> {
+  var planner = after_first_phase([conflicting(0, :add, 4)])
+  planner.advance(ended)
+  expect planner.phase.is_joined()
+  planner.advance([])
+  planner.phase.splits.map((key, split) => (key, split))
+}
+
+test "a record is split once all the workers' conflicts of one kind reach the threshold" {
+  ended = [
+    conflicting(0, :max, 1),
+    conflicting(0, :max, 3),
+    conflicting(0, none, 3),
+    conflicting(1, :add, 3),
+  ]
+  expect after_first_phase(ended).phase.splits
+    == Map.of_pairs([(0, Split { kind: :max, reason: :contested(4, 7) })])
+}
+
+test "a record isn't split if half its conflicts are reads or of another kind" {
+  other: Kind? = each(none, some(Kind.max))
+  expect after_first_phase([conflicting(0, :add, 9), conflicting(0, other, 9)]).phase.is_joined()
+}
+
+test "a record stays split while several workers keep it busy" {
+  expect splits_after([adding(0, 10), adding(0, 22), waiting(0), waiting(0)])
+    == [(0, Split { kind: :add, reason: :still_busy(32, 2) })]
+}
+
+test "a record isn't split again if it's quiet, has one writer, or makes too many wait" {
+  expect splits_after([]).is_empty()
+  expect splits_after([adding(0, 10), adding(0, 5)]).is_empty()
+  expect splits_after([adding(0, 160)]).is_empty()
+  expect splits_after([adding(0, 10), adding(0, 21), waiting(0), waiting(0)]).is_empty()
+}
+
+test "a record that becomes contested in a split phase is in the next one" {
+  expect splits_after([conflicting(1, :worst, 5)])
+    == [(1, Split { kind: :worst, reason: :contested(5, 5) })]
+}
+
+test "a record can be split for another kind once its workers have moved on" {
+  var planner = after_first_phase([conflicting(0, :add, 4)])
+  planner.advance([waiting(0), waiting(0)])
+  planner.advance([conflicting(0, :max, 4)])
+  expect planner.phase.splits[0].kind is :max
+}
+
+test "conflicts don't change the kind that was asked for" {
+  var planner = Planner.new(Policy { length: 160, pinned: Map.of_pairs([(0, Kind.add)]) })
+  planner.advance([waiting(0)])
+  planner.advance([conflicting(0, :max, 50)])
+  expect planner.phase.splits[0] == Split { kind: :add, reason: :asked_for }
 }

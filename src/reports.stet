@@ -24,16 +24,22 @@ pub fn job_lines(store: Store) -> Text {
   text
 }
 
-fn explanation(reason: Reason) -> Text {
-  match reason {
-    :asked_for => "you asked for it"
+fn explanation(split: Split) -> Text {
+  match split.reason {
+    :asked_for => "asked for"
+    :contested(conflicts, out_of) => {
+      "contested: {conflicts} of {out_of} sampled conflicts were on {split.kind.name}"
+    }
+    :still_busy(updates, workers) => "still busy: {workers} workers made {updates} updates"
   }
 }
 
+// Unlike `with_noun`, this puts no commas in the number, so other programs can read it.
+fn counted(count: Int, noun: Str) -> Text { "{count} {noun}{if count == 1 { "" } else { "s" }}" }
+
 fn split_line(key: Str, split: Split, usage: Usage) -> Text {
-  pieces =
-    "{usage.updates.with_noun("update", "updates")} in {usage.pieces.with_noun("piece", "pieces")}"
-  "  split {key} for {split.kind.name}, as {explanation(split.reason)}; rejoined {pieces}\n"
+  (updates, pieces) = (counted(usage.updates, "update"), counted(usage.pieces, "piece"))
+  "  split {key} for {split.kind.name} ({explanation(split)}), rejoined {updates} in {pieces}\n"
 }
 
 pub fn phase_lines(script: Script, outcome: Outcome) -> Text {
