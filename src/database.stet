@@ -1,6 +1,7 @@
 // Keeps a store in a folder, as a write-ahead log of batches.
 import bytes { Bytes }
 import error
+import io
 import server/wal
 import ./stores { Batch, Store }
 import ./worst { Keep }
@@ -76,6 +77,8 @@ pub fn read(folder: Path) -> Store? {
       continue
     }
 
+    // A writer may not have synced its last batch, and what's returned has to outlast a power cut.
+    io.sync_tree(folder) catch e { fail error.other("can't sync {e.unquoted()}") }
     return replayed
   }
 }

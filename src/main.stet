@@ -39,7 +39,11 @@ fn print(text: Str) {
   io.write_stdout(text) catch e { fail Failure.output_lost("output was lost: {e.unquoted()}") }
 }
 
-fn store_failure(e: error.Error) -> Failure { :store_failed(e.operator_message()) }
+fn store_failure(e: error.Error) -> Failure {
+  :store_failed(
+    if e.cause is :busy { "the store is in use by another run" } else { e.operator_message() }
+  )
+}
 
 fn read_script(file: cli.File) -> Script {
   text = io.read_text(file.path()) catch e { fail Failure.unusable("{e.unquoted()}") }
