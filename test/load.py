@@ -1,0 +1,105 @@
+#!/usr/bin/env python3
+"""Runs a large, contested job on real threads, kills it again and again, and checks every record."""
+import os
+import random
+import re
+import subprocess
+import time
+
+PROGRAM = os.environ["PROGRAM"]
+WRITERS = ["w0", "w1", "w2", "w3"]
+MATCHES_PER_WRITER = 50_000
+READS = 2_000
+KEEP = 10
+
+rng = random.Random(1)
+matches = {
+    writer: [
+        (rng.choice(["eu", "eu", "us"]), rng.randrange(5000), f"{writer}-{n}")
+        for n in range(MATCHES_PER_WRITER)
+    ]
+    for writer in WRITERS
+}
+
+
+def write_script():
+    with open("script", "w") as script:
+        script.write("job load\n")
+        for writer in WRITERS:
+            for region, delay, match in matches[writer]:
+                script.write(
+                    f"{writer}: add {match} {delay}; add all 1; add {region}.matches 1; "
+                    f"max {region}.peak {delay}; worst {region}.slow {delay} {match}\n"
+                )
+        script.write("reader: get all; get eu.matches; get us.matches\n" * READS)
+
+
+def expected_records(committed):
+    """Returns what `show` should print once each writer has committed so many of its matches."""
+    numbers, cases = {}, {}
+    for writer in WRITERS:
+        for region, delay, match in matches[writer][: committed.get(writer, 0)]:
+            numbers[match] = delay
+            for key in ["all", f"{region}.matches"]:
+                numbers[key] = numbers.get(key, 0) + 1
+            numbers[f"{region}.peak"] = max(numbers.get(f"{region}.peak", delay), delay)
+            cases.setdefault(f"{region}.slow", []).append((-delay, match))
+    for key, found in cases.items():
+        listed = ", ".join(f"{-delay} {match}" for delay, match in sorted(found)[:KEEP])
+        numbers[key] = f"[{listed}]"
+    return "".join(f"{key} = {numbers[key]}\n" for key in sorted(numbers))
+
+
+def output_of(*arguments):
+    return subprocess.run([PROGRAM, *arguments], check=True, stdout=subprocess.PIPE, text=True).stdout
+
+
+def check_store(store):
+    """Checks the records against the store's own counts of commits, and returns their total."""
+    counts = re.findall(r"^  (\S+): (\d+)$", output_of("jobs", store), re.M)
+    committed = {worker: int(count) for worker, count in counts}
+    assert output_of("show", store) == expected_records(committed), f"wrong records at {committed}"
+    return sum(committed.values())
+
+
+def test_contested_records_are_split():
+    printed = output_of("run", "whole", "script")
+    assert check_store("whole") == len(WRITERS) * MATCHES_PER_WRITER + READS
+
+    seen = [0 if value == "none" else int(value) for value in re.findall(r" = (\S+)$", printed, re.M)]
+    assert len(seen) == 3 * READS
+    assert seen[0::3] == [eu + us for eu, us in zip(seen[1::3], seen[2::3])], "a read saw a part"
+    assert seen[0::3] == sorted(seen[0::3]), "a total went backward"
+
+    splits = set(re.findall(r"^  split (\S+) for (\w+) ", printed, re.M))
+    hot = {("all", "add")} | {
+        (f"{region}.{name}", kind)
+        for region in ["eu", "us"]
+        for name, kind in [("matches", "add"), ("peak", "max"), ("slow", "worst")]
+    }
+    assert splits <= hot, f"these weren't contested: {splits - hot}"
+
+    # On one processor, the workers take turns and so don't conflict.
+    if len(os.sched_getaffinity(0)) > 1:
+        assert ("all", "add") in splits, "the most contested record wasn't split"
+
+
+def test_kills_lose_and_repeat_nothing():
+    command = ["run", "killed", "script", "--phase", "2000", "--checkpoint", "1", "--split", "add:all"]
+    stored = 0
+    for _ in range(8):
+        with subprocess.Popen([PROGRAM, *command], stdout=subprocess.PIPE, text=True) as process:
+            printed = process.stdout.readline()
+            time.sleep(rng.uniform(0, 0.03))
+            process.kill()
+            printed += process.stdout.read()
+        reported = stored + sum(map(int, re.findall(r"phase: (\d+) committed", printed)))
+        stored = check_store("killed")
+        assert stored >= reported, "a reported commit was lost"
+    output_of(*command)
+    assert check_store("killed") == len(WRITERS) * MATCHES_PER_WRITER + READS
+
+
+write_script()
+test_contested_records_are_split()
+test_kills_lose_and_repeat_nothing()
