@@ -26,6 +26,16 @@ fn Record.add(edit self, amount: i128) { @number = (@number else 0) + amount }
 fn Record.raise(edit self, value: Int) { @number = max(@number else i128(value), i128(value)) }
 
 pub fn Record.apply(edit self, update: Update, keep: Keep) {
+  claim match update {
+    :add(amount) => @number is some(sum) and sum == (old @number else 0) + amount
+    :max(value) => @number is some(peak)
+      and peak >= value
+      and if old @number is some(had) and had >= value { peak == had } else { peak == value }
+    :worst(_) => @number == old @number
+  }
+
+  claim update is :worst(_) or @worst == old @worst
+
   match update {
     :add(amount) => @add(amount)
     :max(value) => @raise(value)

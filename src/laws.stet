@@ -1,0 +1,64 @@
+// Proves that splitting a record can't change its value. Nothing here runs.
+import ./records { Kind, Piece, Record, Update }
+import ./worst { Case, Keep, count_as_bad, same_counts_same_list }
+
+// Any order of updates can be reached by swapping neighbors, so this covers every order.
+pub fn order_is_irrelevant(start: Record, a: Update, b: Update, keep: Keep) -> Bool {
+  require a.kind() == b.kind()
+  claim result
+
+  var one = copy start, other = copy start
+  one.apply(a, keep)
+  one.apply(b, keep)
+  other.apply(b, keep)
+  other.apply(a, keep)
+  proof same_counts_same_list(one.worst, other.worst)
+  one == other
+}
+
+// Each worker gathers its updates in a piece, and the pieces are rejoined one after another. That
+// gives the same record as applying every update once.
+pub fn rejoining_is_exact(start: Record, workers: [List<Update>], kind: Kind, keep: Keep) -> Bool {
+  require start.worst.cases.size <= keep
+  require every updates in workers {
+    every update in updates { update.kind() == kind }
+  }
+
+  claim result
+
+  var rejoined = copy start, direct = copy start
+  for updates in workers {
+    invariant rejoined == direct and direct.worst.cases.size <= keep
+
+    first = updates.first() else continue
+    var piece = Piece.of(first, keep)
+    direct.apply(first, keep)
+    for update in updates[1..] {
+      invariant piece.kind() == kind and direct.worst.cases.size <= keep
+      invariant leads_to(rejoined, piece, direct, keep)
+
+      piece.absorb(update, keep)
+      direct.apply(update, keep)
+    }
+
+    rejoined.rejoin(piece, keep)
+    proof same_counts_same_list(rejoined.worst, direct.worst)
+  }
+
+  rejoined == direct
+}
+
+// Says that the piece is all that lies between two values of a record.
+spec fn leads_to(before: Record, piece: Piece, after: Record, keep: Int) -> Bool {
+  match piece {
+    :sum(sum) => after.worst == before.worst
+      and after.number is some(total)
+      and total == (before.number else 0) + sum
+    :peak(peak) =>
+      after.worst == before.worst and after.number == max(before.number else i128(peak), i128(peak))
+    :cases(list) => after.number == before.number and every bar: Case {
+      count_as_bad(after.worst.cases, bar)
+        == min(keep, count_as_bad(before.worst.cases, bar) + count_as_bad(list.cases, bar))
+    }
+  }
+}
