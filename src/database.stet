@@ -53,6 +53,9 @@ pub fn Database.set_checkpoint_size(edit self, size: Size) { @log.set_checkpoint
 // Makes the batch durable, and only then applies it, which rejoins its pieces. So a kill during the
 // rejoin loses nothing but memory, and the next `open` rejoins the same pieces from the log.
 pub fn Database.commit(edit self, take batch: Batch) {
+  claim before Store.apply(_, _) { wal.BlockingLog.append returned _ }
+  claim if succeeds { wal.BlockingLog.append returned _ } else { identical(@store, old @store) }
+
   entry = Entry.batch(batch)
   @log.append(bytes.encode(entry))
   if take entry is :batch(logged) { @store.apply(logged) }

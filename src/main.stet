@@ -3,7 +3,7 @@ import cli
 import error
 import io
 import system
-import ./database
+import ./database { Database }
 import ./engine
 import ./phases
 import ./pins { Pin }
@@ -67,6 +67,12 @@ fn policy_for(script: Script, options: RunOptions) -> Policy {
 }
 
 fn run(folder: Path, script: Script, options: RunOptions) {
+  // Each phase that's reported has had a commit of its own, which succeeded.
+  claim before reports.phase_lines(_, _) {
+    last Database.commit returned _
+      and Database.commit.calls.size == reports.phase_lines.calls.size + 1
+  }
+
   policy = policy_for(script, options)
   var db = database.open(folder, options.keep else default_keep) catch e { fail store_failure(e) }
   if options.keep is some(keep) and keep != db.store.keep {

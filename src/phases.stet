@@ -29,6 +29,10 @@ pub fn Phase.is_sampled(self, line: Int) -> Bool {
 
 pub fn Phase.is_joined(self) -> Bool { @splits.is_empty() }
 
+pub spec fn Phase.is_whole(self, key: Int) -> Bool {
+  KeyId.of(key) is some(id) and not @splits.has(id)
+}
+
 pub type Route = to_slot | to_piece | must_wait
 
 pub fn Phase.route(self, step: Step) -> Route {
@@ -36,7 +40,18 @@ pub fn Phase.route(self, step: Step) -> Route {
   if step.action.kind() == split.kind { :to_piece } else { :must_wait }
 }
 
+// A transaction may run if it does nothing to a split record but the update that it's split for.
+pub spec fn Phase.admits(self, transaction: Transaction) -> Bool {
+  every step in transaction.steps {
+    if @splits.get(step.key) is some(split) {
+      step.action is :update(update) and update.kind() == split.kind
+    }
+  }
+}
+
 // Returns the split record that keeps a transaction from running in this phase, if there is one.
 pub fn Phase.blocker(self, transaction: Transaction) -> KeyId? {
+  claim (result is none) == @admits(transaction)
+
   transaction.steps.first_where(step => @route(step) is :must_wait)?.key
 }

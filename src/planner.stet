@@ -86,6 +86,9 @@ fn Planner.review_conflicts(edit self, ended: [Turn]) {
 
 // Moves on to the next phase, given the turns of the one that has just ended.
 pub fn Planner.advance(edit self, ended: [Turn]) {
+  // Whoever waited in a split phase gets a joined phase next.
+  claim (old @phase).is_joined() or @phase.is_joined()
+
   @review_splits(ended)
   @review_conflicts(ended)
   @phase = if @upcoming.is_empty() {

@@ -80,6 +80,19 @@ fn Turn.update_slots(edit self, transaction: Transaction, shared: SharedSteps, k
 
 // Runs the transactions in order, up to the first that has to wait for the joined phase.
 pub fn run(transactions: [Transaction], phase: Phase, keep: Keep) -> Turn {
+  // A split record's slot is stale, so nobody reads or updates it.
+  claim before Slots.read(key) { phase.is_whole(key) }
+  claim before Slots.apply(key, _, _) { phase.is_whole(key) }
+  claim every key, share in result.shares {
+    phase.splits.get(key) is some(split) and share.piece.kind() == split.kind
+  }
+
+  // It stops at the first transaction that has to wait, and nothing waits in a joined phase.
+  claim result.committed <= transactions.size
+  claim every transaction in transactions[..result.committed] { phase.admits(transaction) }
+  claim result.committed == transactions.size or not phase.admits(transactions[result.committed])
+  claim if phase.is_joined() { result.committed == transactions.size }
+
   var turn = Turn {}, shared = SharedSteps {}
   for transaction in transactions {
     if phase.blocker(transaction) is some(key) {
@@ -91,6 +104,8 @@ pub fn run(transactions: [Transaction], phase: Phase, keep: Keep) -> Turn {
     shared.clear()
     is_sampled = phase.is_sampled(transaction.line)
     for at, step in transaction.steps {
+      invariant every key in shared.keys { phase.is_whole(key) }
+
       if step.action is :update(update) and phase.route(step) is :to_piece {
         turn.update_piece(step.key, update, keep)
       } else {
