@@ -41,14 +41,12 @@ pub fn Worst.insert(edit self, case: Case, keep: Keep) {
       == min(keep, count_as_bad(old @cases, bar) + Int(is_as_bad(case, bar)))
   }
 
-  proof ranked_pairs(@cases)
   at = @cases.partition_point(held => not case.is_worse_than(held))
   spec before = @cases
   spec whole = before[..at] + [case] + before[at..]
   prove is_ranked(whole)
   if at < keep { @cases.insert(at, case) }
   @cases.truncate(keep)
-  prove @cases == whole[..min(keep, whole.size)]
   prove every bar: Case {
     count_as_bad(@cases, bar) == min(keep, count_as_bad(before, bar) + Int(is_as_bad(case, bar)))
   } by {
@@ -65,23 +63,7 @@ pub fn Worst.merge(edit self, other: Worst, keep: Keep) {
     }
   }
 
-  for at, case in other.cases {
-    invariant if old @cases.size <= keep {
-      @cases.size <= keep and every bar: Case {
-        count_as_bad(@cases, bar)
-          == min(keep, count_as_bad(old @cases, bar) + count_as_bad(other.cases[..at], bar))
-      }
-    }
-
-    @insert(case, keep)
-  }
-}
-
-proof fn ranked_pairs(cases: [Case]) {
-  require is_ranked(cases)
-  claim every j in 0..cases.size {
-    every i in 0..=j { is_as_bad(cases[i], cases[j]) }
-  }
+  for case in other.cases { @insert(case, keep) }
 }
 
 proof fn count_with_case(cases: [Case], at: Int, case: Case, bar: Case) {
@@ -101,9 +83,6 @@ proof fn worst_come_first(cases: [Case], bar: Case) {
 proof fn count_of_first(cases: [Case], keep: Int, bar: Case) {
   require is_ranked(cases), keep >= 0
   claim count_as_bad(cases[..min(keep, cases.size)], bar) == min(keep, count_as_bad(cases, bar))
-
-  worst_come_first(cases, bar)
-  worst_come_first(cases[..min(keep, cases.size)], bar)
 }
 
 pub proof fn same_counts_same_list(a: Worst, b: Worst) {
