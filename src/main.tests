@@ -1,5 +1,5 @@
 // These tests run the real main on a simulated machine.
-import server/scenarios { CommandResult, run_command, start_command, write_file }
+import server/scenarios { CommandResult, read_file_bytes, run_command, start_command, write_file }
 import ./model { Observed, Submission }
 import ./records
 
@@ -60,6 +60,21 @@ test "what's refused changes nothing" with scenarios {
     expect run_command("run db tuesday --keep 3")
       == failure(1, "this store was made with --keep 10, which can't be changed")
     expect run_command("show db") == before
+  })
+}
+
+test "a damaged log is refused, and left as it is" with scenarios {
+  with_tool(() => {
+    expect run_command("run db monday --phase 1").exit_code == 0
+    var log = read_file_bytes("db/commits.0") else panic("a new store's log is commits.0")
+    log[log.find_bytes("eu.matches") else panic("the first batch has this key")] = 'E'
+    write_file("db/commits.0", log)
+    for command in ["show db", "jobs db", "run db monday"] {
+      ran = run_command(command)
+      expect ran.exit_code == 3 and ran.stdout == "" and ran.stderr.contains("damaged")
+    }
+
+    expect read_file_bytes("db/commits.0") == log
   })
 }
 
