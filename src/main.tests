@@ -153,6 +153,24 @@ test "whatever is split, the result is that of running the transactions one at a
   })
 }
 
+test "in any order of the workers, the splits that conflicts cause don't change the result"
+    with scenarios {
+  round: List<Submission> = [
+    Submission { who: :ann, operations: [:add(:x, 1), :worst(:y, 1, :p)] },
+    Submission { who: :bob, operations: [:worst(:y, 2, :q), :add(:x, 2)] },
+  ]
+  reader = Submission { who: :cat, operations: [:max(:x, 3), :get(:x), :get(:y)] }
+  submissions = round + round + round + [reader, reader, reader]
+  with_tool(() => {
+    write_file("script", model.script_of(submissions))
+    command = "run db script --keep {model.keep} --phase 2 --sample 1 --threshold 1"
+    ran = simulate(only: [], () => run_command(command))
+    expect ran.exit_code == 0
+    shown = run_command("show db x y").stdout
+    expect Observed { submissions, printed: ran.stdout, shown }.has_serial_order()
+  })
+}
+
 test "the model notices a lost update and a stale reading" {
   submissions = [Submission { who: :ann, operations: [:add(:x, 1), :get(:x)] }]
   for (reading, last, is_right) in [("1", "1", true), ("none", "1", false), ("1", "none", false)] {
