@@ -14,3 +14,28 @@
 4. A record is split for only one kind of operation at a time. Any other kind waits like a read.
 5. A transaction is seen whole or not at all, and each worker's take effect in the script's order.
 6. Every record that's split is reported, with the reason.
+
+## Other rules
+- A job's name belongs to the exact text of its script, comments included. Another script with that
+  name is refused. A script with no transactions doesn't claim its name.
+- A script with a bad line is refused whole, before the store is opened.
+- Keys, labels and names are single printable words. A key or a label has no `;`, and a worker's
+  name no `:`. N is a whole number of 64 bits, and may be negative.
+- Equal delays are ranked by label, in byte order. A case that's offered twice is listed twice.
+- `--keep` is fixed when the store is created.
+- Different workers' transactions interleave in any order, so a `get`, or a record that takes both
+  `add` and `max`, can differ between runs. A phase's readings are printed worker by worker.
+- A `get` is printed at most once. If a run dies between a commit and its report, that reading is lost.
+- A conflict is another worker's update to a record while a sampled transaction is on its way to lock
+  it. It never aborts the transaction. On one core there are none, so only `--split` splits.
+- A record is split when, in one phase, one kind of update has `--threshold` of its sampled conflicts
+  and more than half of them.
+- It stays split while at least two workers update it, with at least 16 updates in the phase and 16
+  for each worker that waits for it. One named by `--split` always stays. Each run starts afresh.
+- Phases are measured in transactions, not time. In a split phase, each worker runs up to `--phase`.
+  If another is due, the joined phase between them runs what the longest turn fell short of that, and
+  at least a sixteenth of it. With nothing to split, all phases are joined and of full length.
+- Only one `run` can use a store at a time, and a second fails at once. `show` and `jobs` work beside
+  it, see whole phases with their pieces rejoined, and sync the store before they print.
+- A damaged log is refused. But damage to its last batch can look like a crash, and then that batch
+  is dropped along with its job's progress, so running the job again makes it good.
