@@ -36,6 +36,8 @@ RunOptions is cli.Cli { split as "--split KIND:KEY" }
 type Failure = refused(Text) | unusable(Text) | store_failed(Text) | output_lost(Text)
 
 fn print(text: Str) {
+  claim if succeeds { io.printed() == text.bytes }
+
   io.write_stdout(text) catch e { fail Failure.output_lost("output was lost: {e.unquoted()}") }
 }
 
@@ -72,6 +74,11 @@ fn run(folder: Path, script: Script, options: RunOptions) {
     last Database.commit returned _
       and Database.commit.calls.size == reports.phase_lines.calls.size + 1
   }
+
+  // A run that succeeds has printed a report of every phase that it committed.
+  claim if succeeds { reports.phase_lines.calls.size == Database.commit.calls.size }
+  claim after reports.phase_lines(_, _) returned lines { print(lines) called }
+  claim if succeeds { io.write_stdout never failed }
 
   policy = policy_for(script, options)
   var db = database.open(folder, options.keep else default_keep) catch e { fail store_failure(e) }

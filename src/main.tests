@@ -112,6 +112,21 @@ test "an update of another kind waits too" with scenarios {
   })
 }
 
+test "a split is reported even if it took no updates" with scenarios {
+  with_tool(() => {
+    write_file("idle", "job idle\nann: get k")
+    expect run_command("run db idle --split max:k").stdout == """
+      split phase: 0 committed
+        split k for max (asked for), rejoined 0 updates in 0 pieces
+        ann, line 2: waits for k
+      joined phase: 1 committed
+        ann, line 2: k = none
+      job idle is complete: 1 committed now, 0 earlier
+
+      """
+  })
+}
+
 test "a split that can't be made is refused" with scenarios {
   with_tool(() => {
     expect run_command("run db monday --split add:eu.peak --split max:eu.peak")

@@ -43,6 +43,13 @@ fn split_line(key: Str, split: Split, usage: Usage) -> Text {
 }
 
 pub fn phase_lines(script: Script, outcome: Outcome) -> Text {
+  // Every split has its line, whatever its reason and however little it was used.
+  claim every key, split in outcome.phase.splits {
+    result.contains(
+      split_line(script.keys[key], split, turns.usages(outcome.turns).get(key) else Usage {})
+    )
+  }
+
   name = if outcome.phase.is_joined() { "joined" } else { "split" }
   var text = "{name} phase: {outcome.turns.sum(turn => turn.committed)} committed\n"
   usages = turns.usages(outcome.turns)
