@@ -1,8 +1,10 @@
 // Kills the real main, cuts its power or fails its disk at each file operation, and checks what's
 // left. A kill just after a split phase's sync is a kill during its rejoin.
+import sim { Sim }
 import tasks
 import server/scenarios { check_all_or_nothing, power_loss, run_command, write_file }
 import ./main
+import ./probes { logged_batches }
 
 // Each of ann's transactions adds 1, and each of bob's 100, so a total says how often each ran.
 const script = """
@@ -40,6 +42,10 @@ test "whatever fails, each commit is applied once, and none that was reported is
   checkpoint = each("", " --checkpoint 1")
   with_tool(() => {
     printed = simulate(() => run_command(run_job + checkpoint).stdout)
+    if not Sim.has_faults() {
+      expect (logged_batches(script) < printed.count("phase: ")) == (checkpoint != "")
+    }
+
     if each(false, true) { power_loss() }
 
     jobs = run_command("jobs db").stdout
@@ -76,6 +82,7 @@ test "two runs of a job at once don't count anything twice, and a reader sees wh
     )
     expect runs.sum(ran => sum_after(ran.stdout, "phase: ")) == 6
     expect run_command("show db").stdout == records_after(3, 3)
+    expect logged_batches(script) < runs.sum(ran => ran.stdout.count("phase: "))
 
     seen = sum_after(results[2].stdout, "whole = ")
     expect results[2].exit_code == 0 and results[2].stdout == records_after(seen % 100, seen / 100)

@@ -53,6 +53,12 @@ fn read_script(file: cli.File) -> Script {
 }
 
 fn policy_for(script: Script, options: RunOptions) -> Policy {
+  claim if succeeds {
+    result.length == options.phase
+      and result.sample_interval == options.sample
+      and result.threshold == options.threshold
+  }
+
   pinned = pins.resolve(options.split, script) catch problem {
     fail Failure.unusable(match problem {
       :unused(key) => "can't split {key}, which the script doesn't use"

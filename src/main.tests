@@ -1,6 +1,7 @@
 // These tests run the real main on a simulated machine.
 import server/scenarios { CommandResult, read_file_bytes, run_command, start_command, write_file }
 import ./model { Observed, Submission }
+import ./probes { interleaved, logged_batches }
 import ./records
 
 const monday = """
@@ -168,21 +169,85 @@ test "whatever is split, the result is that of running the transactions one at a
   })
 }
 
-test "in any order of the workers, the splits that conflicts cause don't change the result"
-    with scenarios {
+// Runs a job many times with its workers interleaved, each time on a new store, and returns all
+// that was printed.
+fn interleaved_runs(run_job: fn(Str) -> Text) -> Text {
+  simulate(replay: interleaved, () => List.filled_by(20, at => run_job("db{at}")).join(""))
+}
+
+// Checks a contested job against the model, and returns what it printed.
+fn run_contested_job(db: Str) -> Text {
   round: List<Submission> = [
     Submission { who: :ann, operations: [:add(:x, 1), :worst(:y, 1, :p)] },
     Submission { who: :bob, operations: [:worst(:y, 2, :q), :add(:x, 2)] },
   ]
   reader = Submission { who: :cat, operations: [:max(:x, 3), :get(:x), :get(:y)] }
   submissions = round + round + round + [reader, reader, reader]
+  write_file("script", model.script_of(submissions))
+  ran = run_command("run {db} script --keep {model.keep} --phase 2 --sample 1 --threshold 1")
+  expect ran.exit_code == 0
+  shown = run_command("show {db} x y").stdout
+  expect Observed { submissions, printed: ran.stdout, shown }.has_serial_order()
+  ran.stdout
+}
+
+test "in any order of the workers, the splits that conflicts cause don't change the result"
+    with scenarios {
+  with_tool(() => { _ = simulate(only: [], () => run_contested_job("db")) })
+}
+
+test "that job's conflicts do cause splits" with scenarios {
   with_tool(() => {
-    write_file("script", model.script_of(submissions))
-    command = "run db script --keep {model.keep} --phase 2 --sample 1 --threshold 1"
-    ran = simulate(only: [], () => run_command(command))
-    expect ran.exit_code == 0
-    shown = run_command("show db x y").stdout
-    expect Observed { submissions, printed: ran.stdout, shown }.has_serial_order()
+    expect interleaved_runs(run_contested_job).contains("(contested: ")
+  })
+}
+
+// In a phase of three transactions each, these two workers can't have more than six conflicts.
+fn run_rivals(db: Str, options: Str) -> Text {
+  write_file("rivals", "job rivals\n" + "ann: add k 1\nbob: add k 1\n".repeat(15))
+  ran = run_command("run {db} rivals --phase 3 {options}")
+  expect ran.exit_code == 0 and run_command("show {db}").stdout == "k = 30\n"
+  ran.stdout
+}
+
+test "a record is split once its conflicts reach --threshold, however low that is" with scenarios {
+  threshold = each(1, 2)
+  with_tool(() => {
+    printed = interleaved_runs(db => run_rivals(db, "--sample 1 --threshold {threshold}"))
+    expect printed.contains("split k for add (contested: {threshold} of {threshold} ")
+    expect not printed.contains("(contested: {threshold - 1} of ")
+  })
+}
+
+test "nothing is split with --sample 0, or below --threshold" with scenarios {
+  options = each("--sample 0 --threshold 1", "--sample 1 --threshold 7")
+  with_tool(() => {
+    expect not interleaved_runs(db => run_rivals(db, options)).contains("split")
+  })
+}
+
+test "a record that's found is reported in every phase that splits it" with scenarios {
+  with_tool(() => {
+    write_file("busy", "job busy\n" + "ann: max k 1\nbob: max k 2\ncat: max k 3\n".repeat(40))
+    printed = interleaved_runs(
+      db => run_command("run {db} busy --phase 10 --sample 1 --threshold 1").stdout
+    )
+    splits = printed.lines().filter(line => line.starts_with("  split k for max "))
+    expect splits.size == printed.count("split phase: ")
+    expect splits.any(line => line.contains("(contested: "))
+    expect splits.any(line => line.contains("(still busy: 3 workers made 30 updates)"))
+  })
+}
+
+test "the log is compacted once it has grown by --checkpoint, and not before" with scenarios {
+  script = "job long\n" + "ann: add k 1\n".repeat(30)
+  (option, batches) =
+    each(("--checkpoint 1", (1, 3)), ("--checkpoint 1000", (4, 15)), ("", (30, 30)))
+  with_tool(() => {
+    write_file("long", script)
+    expect run_command("run db long --phase 1 {option}").exit_code == 0
+    expect batches.0 <= logged_batches(script) <= batches.1
+    expect run_command("show db").stdout == "k = 30\n"
   })
 }
 

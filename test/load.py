@@ -1,6 +1,8 @@
 #!/usr/bin/env python3
 """Runs a large, contested job on real threads, kills it again and again, and checks every record."""
+import hashlib
 import os
+import pathlib
 import random
 import re
 import subprocess
@@ -84,9 +86,20 @@ def test_contested_records_are_split():
         assert ("all", "add") in splits, "the most contested record wasn't split"
 
 
+def test_nothing_is_split_without_sampling():
+    assert "split" not in output_of("run", "unsampled", "script", "--sample", "0", "--threshold", "1")
+    assert check_store("unsampled") == len(WRITERS) * MATCHES_PER_WRITER + READS
+
+
+def logged_batches(store):
+    """Counts the batches that name the script. Until the log is compacted, each phase has one."""
+    digest = hashlib.sha256(pathlib.Path("script").read_bytes()).digest()
+    return sum(pathlib.Path(store, name).read_bytes().count(digest) for name in ["commits.0", "commits.1"])
+
+
 def test_kills_lose_and_repeat_nothing():
     command = ["run", "killed", "script", "--phase", "2000", "--checkpoint", "1", "--split", "add:all"]
-    stored = 0
+    stored = phases = 0
     for _ in range(8):
         with subprocess.Popen([PROGRAM, *command], stdout=subprocess.PIPE, text=True) as process:
             printed = process.stdout.readline()
@@ -94,12 +107,15 @@ def test_kills_lose_and_repeat_nothing():
             process.kill()
             printed += process.stdout.read()
         reported = stored + sum(map(int, re.findall(r"phase: (\d+) committed", printed)))
+        phases += printed.count("phase: ")
         stored = check_store("killed")
         assert stored >= reported, "a reported commit was lost"
-    output_of(*command)
+    phases += output_of(*command).count("phase: ")
+    assert logged_batches("killed") < phases, "the log was never compacted"
     assert check_store("killed") == len(WRITERS) * MATCHES_PER_WRITER + READS
 
 
 write_script()
 test_contested_records_are_split()
+test_nothing_is_split_without_sampling()
 test_kills_lose_and_repeat_nothing()
