@@ -8,7 +8,7 @@ import ./probes { logged_batches }
 
 // Each of ann's transactions adds 1, and each of bob's 100, so a total says how often each ran.
 const script = """
-  job j
+  job tally
   ann: add split 1; add whole 1; worst slow 1 a
   bob: add split 100; add whole 100; worst slow 2 b
   ann: add split 1; add whole 1; worst slow 1 a
@@ -43,7 +43,7 @@ test "whatever fails, each commit is applied once, and none that was reported is
   with_tool(() => {
     printed = simulate(() => run_command(run_job + checkpoint).stdout)
     if not Sim.has_faults() {
-      expect (logged_batches(script) < printed.count("phase: ")) == (checkpoint != "")
+      expect (logged_batches("tally") < printed.count("phase: ")) == (checkpoint != "")
     }
 
     if each(false, true) { power_loss() }
@@ -82,7 +82,7 @@ test "two runs of a job at once don't count anything twice, and a reader sees wh
     )
     expect runs.sum(ran => sum_after(ran.stdout, "phase: ")) == 6
     expect run_command("show db").stdout == records_after(3, 3)
-    expect logged_batches(script) < runs.sum(ran => ran.stdout.count("phase: "))
+    expect logged_batches("tally") < runs.sum(ran => ran.stdout.count("phase: "))
 
     seen = sum_after(results[2].stdout, "whole = ")
     expect results[2].exit_code == 0 and results[2].stdout == records_after(seen % 100, seen / 100)

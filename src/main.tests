@@ -246,7 +246,7 @@ test "the log is compacted once it has grown by --checkpoint, and not before" wi
   with_tool(() => {
     write_file("long", script)
     expect run_command("run db long --phase 1 {option}").exit_code == 0
-    expect batches.0 <= logged_batches(script) <= batches.1
+    expect batches.0 <= logged_batches("long") <= batches.1
     expect run_command("show db").stdout == "k = 30\n"
   })
 }

@@ -1,6 +1,5 @@
 #!/usr/bin/env python3
 """Runs a large, contested job on real threads, kills it again and again, and checks every record."""
-import hashlib
 import os
 import pathlib
 import random
@@ -92,9 +91,8 @@ def test_nothing_is_split_without_sampling():
 
 
 def logged_batches(store):
-    """Counts the batches that name the script. Until the log is compacted, each phase has one."""
-    digest = hashlib.sha256(pathlib.Path("script").read_bytes()).digest()
-    return sum(pathlib.Path(store, name).read_bytes().count(digest) for name in ["commits.0", "commits.1"])
+    """Counts the batches that name the job. Until the log is compacted, each phase has one."""
+    return sum(pathlib.Path(store, name).read_bytes().count(b"load") for name in ["commits.0", "commits.1"])
 
 
 def test_kills_lose_and_repeat_nothing():
@@ -111,7 +109,7 @@ def test_kills_lose_and_repeat_nothing():
         stored = check_store("killed")
         assert stored >= reported, "a reported commit was lost"
     phases += output_of(*command).count("phase: ")
-    assert logged_batches("killed") < phases, "the log was never compacted"
+    assert 0 < logged_batches("killed") < phases, "the log was never compacted"
     assert check_store("killed") == len(WRITERS) * MATCHES_PER_WRITER + READS
 
 
