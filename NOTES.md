@@ -37,5 +37,11 @@
   at least a sixteenth of it. With nothing to split, all phases are joined and of full length.
 - Only one `run` can use a store at a time, and a second fails at once. `show` and `jobs` work beside
   it, see whole phases with their pieces rejoined, and sync the store before they print.
-- A damaged log is refused. But damage to its last batch can look like a crash, and then that batch
-  is dropped along with its job's progress, so running the job again makes it good.
+- A log that's damaged, cut off or missing is refused if it lacks a transaction that the store's file
+  commits.count has counted. Removing that file accepts the loss of the log's end, and running the jobs
+  again then makes it good. Damage before the log's last batch is refused even without that file.
+- commits.count is written before each phase is reported, but isn't synced. After a power cut or a
+  failed write it can be behind, and a store from before it existed has none. Until the next `run`,
+  losing the part of the log that it hasn't counted looks like a crash. The same goes if the file
+  itself is damaged or lost, or is restored from the same old backup as the log.
+- A `run` that refuses a log for its lost end may first move the broken last batch to commits.torn.

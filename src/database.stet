@@ -4,6 +4,7 @@ import error
 import io
 import server/wal
 import ./stores { Batch, Store }
+import ./watermarks
 import ./worst { Keep }
 
 const log_name = "commits"
@@ -31,10 +32,19 @@ fn replay(edit replayed: Store?, record: [u8]) -> Bool {
 }
 
 // Only one process at a time can have a folder's Database open.
-pub unique type Database { pub readonly store: Store, log: wal.BlockingLog }
+pub unique type Database {
+  pub readonly store: Store,
+  log: wal.BlockingLog,
+  watermark: watermarks.Writer,
+}
 
 // Recovers the store that's in the folder. If there's none, it creates one with this `keep`.
 pub fn open(folder: Path, keep: Keep) -> Database {
+  claim if succeeds {
+    any watermarks.read(_) returned known { result.store.committed >= known }
+  }
+
+  known = watermarks.read(folder)
   var replayed: Store? = none
   var log = wal.open_blocking(folder, log_name, record => replay(edit replayed, record))
 
@@ -43,8 +53,17 @@ pub fn open(folder: Path, keep: Keep) -> Database {
     fail error.other("there's no room on the disk to recover the log")
   }
 
+  watermarks.check(folder, known, replayed?.committed else 0)
   if replayed is none { log.append(bytes.encode(Entry.created(keep))) }
-  Database { store: replayed else Store.new(keep), log }
+  database = Database {
+    store: replayed else Store.new(keep),
+    log,
+    watermark: watermarks.open(folder),
+  }
+
+  // The last run may have died between a commit and its watermark.
+  database.watermark.set(database.store.committed)
+  database
 }
 
 // The log is compacted once it has grown by this much, or by the store's size if that's more.
@@ -54,11 +73,13 @@ pub fn Database.set_checkpoint_size(edit self, size: Size) { @log.set_checkpoint
 // rejoin loses nothing but memory, and the next `open` rejoins the same pieces from the log.
 pub fn Database.commit(edit self, take batch: Batch) {
   claim before Store.apply(_, _) { wal.BlockingLog.append returned _ }
+  claim before watermarks.Writer.set(_, _) { wal.BlockingLog.append returned _ }
   claim if succeeds { wal.BlockingLog.append returned _ } else { identical(@store, old @store) }
 
   entry = Entry.batch(batch)
   @log.append(bytes.encode(entry))
   if take entry is :batch(logged) { @store.apply(logged) }
+  @watermark.set(@store.committed)
 
   @log.checkpoint_if_due(put => {
     put(bytes.encode(Entry.created(@store.keep)))
@@ -68,17 +89,22 @@ pub fn Database.commit(edit self, take batch: Batch) {
 
 // Reads the store without changing or locking it. Returns none if its creation was interrupted.
 pub fn read(folder: Path) -> Store? {
+  claim if succeeds {
+    any watermarks.read(_) returned known { (result?.committed else 0) >= known }
+  }
+
+  known = watermarks.read(folder)
   loop {
     var replayed: Store? = none
 
     // `busy` means that a writer compacted the log under this reader.
-    wal.read(
-      folder,
-      log_name,
-      record => replay(edit replayed, record),
-    ) catch error.Error { cause: :busy, .. } {
-      continue
+    wal.read(folder, log_name, record => replay(edit replayed, record)) catch e {
+      if e.cause is :busy { continue }
+      if e.cause is :missing { watermarks.check(folder, known, 0) }
+      fail e
     }
+
+    watermarks.check(folder, known, replayed?.committed else 0)
 
     // A writer may not have synced its last batch, and what's returned has to outlast a power cut.
     io.sync_tree(folder) catch e { fail error.other("can't sync {e.unquoted()}") }

@@ -1,7 +1,9 @@
 // These tests run the real main on a simulated machine.
-import server/scenarios { CommandResult, read_file_bytes, run_command, start_command, write_file }
+import server/scenarios {
+  CommandResult, read_file_bytes, remove_file, run_command, start_command, write_file,
+}
 import ./model { Observed, Submission }
-import ./probes { interleaved, logged_batches }
+import ./probes { interleaved, log_files, logged_batches, read_log }
 import ./records
 
 const monday = """
@@ -70,12 +72,100 @@ test "a damaged log is refused, and left as it is" with scenarios {
     var log = read_file_bytes("db/commits.0") else panic("a new store's log is commits.0")
     log[log.find_bytes("eu.matches") else panic("the first batch has this key")] = 'E'
     write_file("db/commits.0", log)
-    for command in ["show db", "jobs db", "run db monday"] {
-      ran = run_command(command)
-      expect ran.exit_code == 3 and ran.stdout == "" and ran.stderr.contains("damaged")
-    }
+    for command in ["show db", "jobs db", "run db monday"] { expect is_refused_as_damaged(command) }
 
     expect read_file_bytes("db/commits.0") == log
+  })
+}
+
+const five_jobs = ["first", "second", "third", "fourth", "fifth"]
+
+// Each job commits one transaction, in one phase.
+fn run_five_jobs(options: Str = "") {
+  for job in five_jobs {
+    write_file(job, "job {job}\nann: add k 1")
+    expect run_command("run db {job} {options}").exit_code == 0
+  }
+}
+
+fn cut_log_in_third_job() {
+  for path in log_files {
+    log = read_log(path)
+    if log.find_bytes(five_jobs[2]) is some(at) { write_file(path, log[..at]) }
+  }
+}
+
+fn is_refused_as_damaged(command: Str) -> Bool {
+  ran = run_command(command)
+  ran.exit_code == 3 and ran.stdout == "" and ran.stderr.contains("damaged")
+}
+
+test "wherever a log is cut off or changed, it's refused or it has every commit" with scenarios {
+  set_time_limit(120s)
+  with_tool(() => {
+    run_five_jobs(each("", "--checkpoint 1"))
+    var refusals = 0
+    for path in log_files {
+      log = read_log(path)
+      used = log.find_last_where(byte => byte != 0) else 0
+      for at in 0..used by 7 {
+        var changed = copy log
+        changed[at] ^= 1
+        for damaged in [copy log[..at], log[..at] + List.filled(log.size - at, u8(0)), changed] {
+          write_file(path, damaged)
+          if is_refused_as_damaged("show db") {
+            refusals += 1
+          } else {
+            expect run_command("show db") == CommandResult { stdout: "k = 5\n" }
+          }
+        }
+      }
+
+      write_file(path, log)
+    }
+
+    expect refusals > 100
+  })
+}
+
+test "a log that was cut off is refused until its loss is accepted, and rerunning makes it good"
+    with scenarios {
+  with_tool(() => {
+    run_five_jobs()
+    cut_log_in_third_job()
+    expect run_command("show db") == failure(
+      3,
+      "the log is damaged: it has 2 of the 5 transactions that were committed. To go on without the rest, remove db/commits.count",
+    )
+    for command in ["jobs db", "run db monday", "run db third", "show db"] {
+      expect is_refused_as_damaged(command)
+    }
+
+    remove_file("db/commits.count")
+    expect run_command("show db").stdout == "k = 2\n"
+    run_five_jobs()
+    expect run_command("show db").stdout == "k = 5\n"
+  })
+}
+
+test "a store whose log is gone isn't taken for a new one" with scenarios {
+  with_tool(() => {
+    run_five_jobs()
+    for path in log_files { remove_file(path) }
+    for command in ["show db", "run db monday", "jobs db", "run db monday"] {
+      expect is_refused_as_damaged(command)
+    }
+  })
+}
+
+test "a store that has no watermark gets one from its next run" with scenarios {
+  with_tool(() => {
+    run_five_jobs()
+    remove_file("db/commits.count")
+    expect run_command("run db first").stdout
+      == "job first is complete: 0 committed now, 1 earlier\n"
+    cut_log_in_third_job()
+    expect is_refused_as_damaged("show db")
   })
 }
 

@@ -23,6 +23,7 @@ pub type Store {
   pub readonly keep: Keep,
   pub readonly records: Map<Text, Record> = Map(),
   pub readonly jobs: Map<Text, Job> = Map(),
+  pub readonly committed: Size = 0,  // This counts the transactions of all the jobs.
 }
 
 pub fn Store.new(keep: Keep) -> Store { Store { keep } }
@@ -35,7 +36,10 @@ pub fn Store.apply(edit self, take batch: Batch) {
   for (key, piece) in pieces { @records.get_or_insert(key, Record {}).rejoin(piece, @keep) }
   for (name, progress) in jobs {
     edit job = @jobs.get_or_insert(name, Job { digest: progress.digest, total: progress.total })
-    for worker, count in progress.committed { job.committed[worker] = count }
+    for worker, count in progress.committed {
+      @committed += count - (job.committed.get(worker) else 0)
+      job.committed[worker] = count
+    }
   }
 }
 

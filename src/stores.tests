@@ -19,7 +19,7 @@ test "a worker that a batch leaves out keeps its count" {
     store.apply(Batch { jobs: [progress(worker, count)] })
   }
 
-  expect store.jobs["monday"].committed_count() == 7
+  expect store.jobs["monday"].committed_count() == 7 and store.committed == 7
 }
 
 type BatchSize = Int where 1 <= it <= 3

@@ -23,6 +23,17 @@ expect_exit 0 "$PROGRAM" run db script
 expect_exit 0 "$PROGRAM" show db
 printf 'matches = 3\nslow = [9 m1]\n' | diff - out
 
+# This cuts a log of five jobs about halfway through its entries.
+for job in a b c d e; do
+  printf 'job %s\nann: add k 1\n' "$job" > script
+  expect_exit 0 "$PROGRAM" run cut script
+done
+head -c 250 cut/commits.0 > half
+cp half cut/commits.0
+expect_exit 3 "$PROGRAM" show cut
+expect_text err "the log is damaged"
+expect_exit 3 "$PROGRAM" run cut script
+
 expect_exit 2 "$PROGRAM" show missing
 expect_text err "there's no store"
 
