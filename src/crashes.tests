@@ -4,20 +4,21 @@ import sim { Sim }
 import tasks
 import server/scenarios { check_all_or_nothing, power_loss, run_command, write_file }
 import ./main
-import ./probes { logged_batches }
+import ./probes { interleaved, logged_batches }
 
 // Each of ann's transactions adds 1, and each of bob's 100, so a total says how often each ran.
+// They take turns to have the peak, so it says whose piece was lost.
 const script = """
   job tally
-  ann: add split 1; add whole 1; worst slow 1 a
-  bob: add split 100; add whole 100; worst slow 2 b
-  ann: add split 1; add whole 1; worst slow 1 a
-  bob: add split 100; add whole 100; worst slow 2 b; get split
-  ann: add split 1; add whole 1; worst slow 1 a
-  bob: add split 100; add whole 100; worst slow 2 b
+  ann: add split 1; add whole 1; worst slow 1 a; max peak 2
+  bob: add split 100; add whole 100; worst slow 2 b; max peak 1
+  ann: add split 1; add whole 1; worst slow 1 a; max peak 3
+  bob: add split 100; add whole 100; worst slow 2 b; max peak 4; get split
+  ann: add split 1; add whole 1; worst slow 1 a; max peak 6
+  bob: add split 100; add whole 100; worst slow 2 b; max peak 5
   """
 
-const run_job = "run db script --phase 1 --split add:split --split worst:slow"
+const run_job = "run db script --phase 1 --split add:split --split worst:slow --split max:peak"
 
 fn with_tool(scene: fn()) {
   scenarios.run(main.main, autostart: false, files: [("script", script)], scene)
@@ -26,7 +27,8 @@ fn with_tool(scene: fn()) {
 fn records_after(ann: Size, bob: Size) -> Text {
   if ann + bob == 0 { return "" }
   cases = List<Text>.filled(bob, "2 b") + List<Text>.filled(ann, "1 a")
-  "slow = [{cases.join(", ")}]\nsplit = {ann + 100 * bob}\nwhole = {ann + 100 * bob}\n"
+  (peak, total) = (max([0, 2, 3, 6][ann], [0, 1, 4, 5][bob]), ann + 100 * bob)
+  "peak = {peak}\nslow = [{cases.join(", ")}]\nsplit = {total}\nwhole = {total}\n"
 }
 
 // Adds up the numbers that follow `prefix` in the text.
@@ -62,8 +64,13 @@ test "whatever fails, each commit is applied once, and none that was reported is
 test "a split phase is kept whole or not at all, even if its recovery fails too" with scenarios {
   with_tool(() => {
     expect run_command(run_job).exit_code == 0
-    write_file("more", "job more\nann: add split 1; add whole 1\nbob: add split 2; max peak 7")
-    check_all_or_nothing("run db more --split add:split", reads: ["show db", "jobs db"])
+    write_file(
+      "more",
+      "job more\nann: add split 1; add whole 1; max peak 8\nbob: add split 2; max peak 7; max new 7",
+    )
+    check_all_or_nothing("run db more --split add:split --split max:peak", reads: [
+      "show db", "jobs db",
+    ])
   })
 }
 
@@ -95,5 +102,79 @@ test "a commit that was shown after a kill survives a power cut" with scenarios 
     expect run_command("show db").stdout == records_after(1, 1)
     power_loss()
     expect run_command("show db").stdout == records_after(1, 1)
+  })
+}
+
+// These workers are left to conflict, on a record of each kind. Their delays keep rising, so losing
+// any phase's pieces changes all three records.
+const rivals = ["ann", "bob", "cat"]
+const rounds = 70
+
+fn delay_of(worker: Int, round: Int) -> Int { 3 * round + (worker + round) % 3 }
+
+fn rivals_script() -> Text {
+  var text = "job rivals\n"
+  for round in 0..rounds {
+    for worker, name in rivals {
+      delay = delay_of(worker, round)
+      text.add(
+        "{name}: add total {1000.pow(worker)}; max peak {delay}; worst slow {delay} {name}\n"
+      )
+    }
+  }
+
+  text
+}
+
+fn rivals_records_after(committed: [Int]) -> Text {
+  var total = 0, cases = List<(Int, Text)>()
+  for worker, count in committed {
+    total += count * 1000.pow(worker)
+    for round in 0..count { cases.push((delay_of(worker, round), rivals[worker])) }
+  }
+
+  worst = cases.sorted().reversed()
+  (peak, _) = worst.first() else return ""
+  listed = worst.first_items(10).map(((delay, name)) => "{delay} {name}")
+  "peak = {peak}\nslow = [{listed.join(", ")}]\ntotal = {total}\n"
+}
+
+// The search for faults leaves the workers in an order that has no conflicts, so this names its
+// own.
+test "a fault in a split that conflicts caused loses nothing and repeats nothing" with scenarios {
+  set_time_limit(120s)
+  (checkpoint, operation, last_call) = each(
+    ("", "Disk.sync", 12),
+    ("", "Disk.write_at", 20),
+    (" --checkpoint 1", "Disk.sync", 30),
+    (" --checkpoint 1", "Disk.write_at", 36),
+  )
+
+  call = each(1..=last_call)
+  fault = each("crash({operation}, {call})", "error({operation}, {call}, failed(full))")
+  command = "run db rivals --phase 10 --sample 1 --threshold 1{checkpoint}"
+  with_tool(() => {
+    write_file("rivals", rivals_script())
+    printed = simulate(replay: "{interleaved}, {fault}", () => run_command(command).stdout)
+    if each(false, true) { power_loss() }
+
+    // The runs are alike up to their faults, so the last shows which phases the others hit.
+    if call == last_call {
+      for split in ["total for add", "peak for max", "slow for worst"] {
+        expect printed.contains("split {split} (contested: ")
+        expect printed.contains("split {split} (still busy: ")
+      }
+
+      expect (logged_batches("rivals") < printed.count("phase: ")) == (checkpoint != "")
+    }
+
+    jobs = run_command("jobs db").stdout
+    committed = rivals.map(name => sum_after(jobs, "{name}: "))
+    expect committed.sum() >= sum_after(printed, "phase: ")
+    expect run_command("show db").stdout == rivals_records_after(committed)
+
+    expect run_command(command).exit_code == 0
+    power_loss()
+    expect run_command("show db").stdout == rivals_records_after([rounds; 3])
   })
 }

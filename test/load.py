@@ -96,7 +96,8 @@ def logged_batches(store):
 
 
 def test_kills_lose_and_repeat_nothing():
-    command = ["run", "killed", "script", "--phase", "2000", "--checkpoint", "1", "--split", "add:all"]
+    command = ["run", "killed", "script", "--phase", "2000", "--checkpoint", "1"]
+    command += ["--split", "add:all", "--split", "max:eu.peak"]
     stored = phases = 0
     for _ in range(8):
         with subprocess.Popen([PROGRAM, *command], stdout=subprocess.PIPE, text=True) as process:
