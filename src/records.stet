@@ -1,5 +1,6 @@
 // Records, the updates that change them, and the private pieces into which they're split.
 import bytes { Bytes }
+import ./views { View, view_of }
 import ./worst { Case, Keep, Worst }
 
 // Updates of one kind give the same result in any order. Updates of different kinds may not.
@@ -35,6 +36,9 @@ pub fn Record.apply(edit self, update: Update, keep: Keep) {
   }
 
   claim update is :worst(_) or @worst == old @worst
+  claim every bar: Case {
+    view_of(self, bar) == view_of(old self, bar).updated(update, keep)
+  }
 
   match update {
     :add(amount) => @add(amount)
@@ -56,6 +60,11 @@ pub fn Piece.kind(self) -> Kind {
 
 // Returns a piece that holds just this update.
 pub fn Piece.of(update: Update, keep: Keep) -> Piece {
+  claim result.kind() == update.kind()
+  claim every start: View {
+    if start.as_bad >= 0 { start.rejoined(result, keep) == start.updated(update, keep) }
+  }
+
   match update {
     :add(amount) => :sum(amount)
     :max(value) => :peak(value)
@@ -69,6 +78,12 @@ pub fn Piece.of(update: Update, keep: Keep) -> Piece {
 
 pub fn Piece.absorb(edit self, update: Update, keep: Keep) {
   require update.kind() == @kind()
+  claim @kind() == update.kind()
+  claim every start: View {
+    if start.as_bad >= 0 {
+      start.rejoined(self, keep) == start.rejoined(old self, keep).updated(update, keep)
+    }
+  }
 
   match update {
     :add(amount) => if edit self is :sum(sum) { sum += amount }
@@ -78,6 +93,10 @@ pub fn Piece.absorb(edit self, update: Update, keep: Keep) {
 }
 
 pub fn Record.rejoin(edit self, piece: Piece, keep: Keep) {
+  claim every bar: Case {
+    view_of(self, bar) == view_of(old self, bar).rejoined(piece, keep)
+  }
+
   match piece {
     :sum(sum) => @add(sum)
     :peak(peak) => @raise(peak)

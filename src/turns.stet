@@ -1,8 +1,9 @@
 // One worker's turn: the transactions that it runs in one phase, while the others run theirs.
 import ./phases { Phase }
 import ./records { Kind, Piece, Record, Update }
-import ./scripts { KeyId, Transaction }
+import ./scripts { KeyId, Step, Transaction }
 import ./slots { Slots }
+import ./views { holds }
 import ./worst { Keep }
 
 // What a `get` saw.
@@ -26,6 +27,28 @@ pub data Turn {
   shares: Map<KeyId, Share> = Map(),
   conflicts: List<Conflict> = [],
   wait: Wait? = none,
+}
+
+spec fn updates_in(steps: [Step], key: Int) -> [Update] {
+  steps.flat_map(step => if step.key == key and step.action is :update(update) {
+    [update]
+  } else {
+    []
+  })
+}
+
+// Every update that the transactions make to one record, in order.
+pub spec fn updates_to(transactions: [Transaction], key: Int) -> [Update] {
+  transactions.flat_map(transaction => updates_in(transaction.steps, key))
+}
+
+// Says that a worker's share of a record is exactly these updates. With none, it has no share.
+pub spec fn is_share_of(share: Share?, updates: [Update], keep: Int) -> Bool {
+  if share is some(made) {
+    holds(made.piece, updates, keep) and made.updates == updates.size
+  } else {
+    updates.is_empty()
+  }
 }
 
 fn Turn.update_piece(edit self, key: KeyId, update: Update, keep: Keep) {
@@ -87,6 +110,13 @@ pub fn run(transactions: [Transaction], phase: Phase, keep: Keep) -> Turn {
     phase.splits.get(key) is some(split) and share.piece.kind() == split.kind
   }
 
+  claim every key in result.changed { phase.is_whole(key) }
+
+  // A piece holds each update of the transactions that were committed, once, and no others.
+  claim every key, _ in phase.splits {
+    is_share_of(result.shares.get(key), updates_to(transactions[..result.committed], key), keep)
+  }
+
   // It stops at the first transaction that has to wait, and nothing waits in a joined phase.
   claim result.committed <= transactions.size
   claim every transaction in transactions[..result.committed] { phase.admits(transaction) }
@@ -94,7 +124,13 @@ pub fn run(transactions: [Transaction], phase: Phase, keep: Keep) -> Turn {
   claim if phase.is_joined() { result.committed == transactions.size }
 
   var turn = Turn {}, shared = SharedSteps {}
-  for transaction in transactions {
+  for done, transaction in transactions {
+    invariant turn.committed == done
+    invariant every key in turn.changed { phase.is_whole(key) }
+    invariant every key, _ in phase.splits {
+      is_share_of(turn.shares.get(key), updates_to(transactions[..done], key), keep)
+    }
+
     if phase.blocker(transaction) is some(key) {
       turn.wait = Wait { line: transaction.line, key }
       break
@@ -105,6 +141,13 @@ pub fn run(transactions: [Transaction], phase: Phase, keep: Keep) -> Turn {
     is_sampled = phase.is_sampled(transaction.line)
     for at, step in transaction.steps {
       invariant every key in shared.keys { phase.is_whole(key) }
+      invariant every key, _ in phase.splits {
+        is_share_of(
+          turn.shares.get(key),
+          updates_to(transactions[..done], key) + updates_in(transaction.steps[..at], key),
+          keep,
+        )
+      }
 
       if step.action is :update(update) and phase.route(step) is :to_piece {
         turn.update_piece(step.key, update, keep)

@@ -35,7 +35,7 @@ pub Worst is Bytes
 pub fn Worst.new() -> Worst { Worst {} }
 
 pub fn Worst.insert(edit self, case: Case, keep: Keep) {
-  claim @cases.size <= keep
+  claim 1 <= @cases.size <= keep
   claim every bar: Case {
     count_as_bad(@cases, bar)
       == min(keep, count_as_bad(old @cases, bar) + Int(is_as_bad(case, bar)))
@@ -56,14 +56,25 @@ pub fn Worst.insert(edit self, case: Case, keep: Keep) {
 }
 
 pub fn Worst.merge(edit self, other: Worst, keep: Keep) {
-  claim if old @cases.size <= keep {
+  claim if other.cases.is_empty() { self == old self }
+  claim if old @cases.size <= keep or not other.cases.is_empty() {
     @cases.size <= keep and every bar: Case {
       count_as_bad(@cases, bar)
         == min(keep, count_as_bad(old @cases, bar) + count_as_bad(other.cases, bar))
     }
   }
 
-  for case in other.cases { @insert(case, keep) }
+  for at, case in other.cases {
+    invariant if at == 0 { self == old self }
+    invariant if at > 0 {
+      @cases.size <= keep and every bar: Case {
+        count_as_bad(@cases, bar)
+          == min(keep, count_as_bad(old @cases, bar) + count_as_bad(other.cases[..at], bar))
+      }
+    }
+
+    @insert(case, keep)
+  }
 }
 
 proof fn count_with_case(cases: [Case], at: Int, case: Case, bar: Case) {

@@ -1,0 +1,65 @@
+// The terms in which the claims say that each update is applied once. Nothing here runs.
+import ./records { Piece, Record, Update }
+import ./worst { Case, count_as_bad, is_as_bad, same_counts_same_list }
+
+// A record's number, and how many of its cases reach one bar. A proof can't build a Record, whose
+// number and list have limits, so it follows the record's views instead.
+pub spec data View { number: Int?, bar: Case, as_bad: Int }
+
+pub spec fn view_of(record: Record, bar: Case) -> View {
+  View {
+    number: if record.number is some(number) { some(number) } else { none },
+    bar,
+    as_bad: count_as_bad(record.worst.cases, bar),
+  }
+}
+
+// The views from all the bars leave nothing out.
+pub proof fn same_views_same_record(a: Record, b: Record) {
+  require every bar: Case { view_of(a, bar) == view_of(b, bar) }
+  claim a == b
+
+  prove view_of(a, Case { delay: 0, label: "" }) == view_of(b, Case { delay: 0, label: "" })
+  prove every bar: Case {
+    count_as_bad(a.worst.cases, bar) == count_as_bad(b.worst.cases, bar)
+  } by {
+    prove view_of(a, bar) == view_of(b, bar)
+  }
+
+  same_counts_same_list(a.worst, b.worst)
+}
+
+pub spec fn View.updated(self, update: Update, keep: Int) -> View {
+  match update {
+    :add(amount) => View { ..self, number: (@number else 0) + amount }
+    :max(value) => View { ..self, number: max(@number else value, value) }
+    :worst(case) => View { ..self, as_bad: min(keep, @as_bad + Int(is_as_bad(case, @bar))) }
+  }
+}
+
+// Applies each update once, in order.
+pub spec fn View.after(self, updates: [Update], keep: Int) -> View {
+  claim result.bar == @bar and (result.as_bad >= 0 or @as_bad < 0 or keep < 0)
+
+  last = updates.last() else return self
+  @after(updates[..updates.size - 1], keep).updated(last, keep)
+}
+
+pub spec fn View.rejoined(self, piece: Piece, keep: Int) -> View {
+  match piece {
+    :sum(sum) => View { ..self, number: (@number else 0) + sum }
+    :peak(peak) => View { ..self, number: max(@number else peak, peak) }
+    :cases(list) => if list.cases.is_empty() {
+      self
+    } else {
+      View { ..self, as_bad: min(keep, @as_bad + count_as_bad(list.cases, @bar)) }
+    }
+  }
+}
+
+// Says that rejoining the piece, to any record, is the same as applying each of these updates once.
+pub spec fn holds(piece: Piece, updates: [Update], keep: Int) -> Bool {
+  every start: View {
+    if start.as_bad >= 0 { start.rejoined(piece, keep) == start.after(updates, keep) }
+  }
+}
