@@ -74,6 +74,9 @@ pub fn Database.set_checkpoint_size(edit self, size: Size) { @log.set_checkpoint
 pub fn Database.commit(edit self, take batch: Batch) {
   claim before Store.apply(_, _) { wal.BlockingLog.append returned _ }
   claim before watermarks.Writer.set(_, _) { wal.BlockingLog.append returned _ }
+  claim if succeeds { @store.has_records_of(old batch, old @store) }
+  claim if succeeds { @store.has_progress_of(old batch, old @store) }
+  claim @store.keep == old @store.keep
   claim if succeeds { wal.BlockingLog.append returned _ } else { identical(@store, old @store) }
 
   entry = Entry.batch(batch)

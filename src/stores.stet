@@ -2,12 +2,29 @@
 // been committed or is being replayed after a crash.
 import bytes { Bytes }
 import ./records { Piece, Record }
-import ./worst { Keep }
+import ./views { view_of }
+import ./worst { Case, Keep }
 
 // How far a script has got. `committed` counts each worker's transactions, from its first.
 pub data Job { digest: [u8; 32], total: Size, committed: Map<Text, Size> = Map() }
 
 pub fn Job.committed_count(self) -> Int { @committed.values().sum() }
+
+// Takes the counts that `progress` has, and returns how many transactions that adds.
+fn Job.advance(edit self, progress: Job) -> Int {
+  claim result == @committed.values().sum() - (old @committed).values().sum()
+  claim every worker: Text {
+    @committed.get(worker) == (progress.committed.get(worker) else (old @committed).get(worker))
+  }
+
+  var added = 0
+  for worker, count in progress.committed {
+    added += count - (@committed.get(worker) else 0)
+    @committed[worker] = count
+  }
+
+  added
+}
 
 // What one phase committed. The jobs' counts travel with the changes, so that a crash can't
 // separate them.
@@ -25,21 +42,87 @@ pub type Store {
   pub readonly jobs: Map<Text, Job> = Map(),
   pub readonly committed: Size = 0,  // This counts the transactions of all the jobs.
 }
+  claim @committed == @jobs.values().sum(job => job.committed.values().sum())
 
 pub fn Store.new(keep: Keep) -> Store { Store { keep } }
 
 pub fn Store.record(self, key: Str) -> Record { @records.get(key) else Record {} }
 
-pub fn Store.apply(edit self, take batch: Batch) {
-  Batch { jobs, records, pieces } = take batch
-  for (key, record) in take records { @records[key] = record }
-  for (key, piece) in pieces { @records.get_or_insert(key, Record {}).rejoin(piece, @keep) }
-  for (name, progress) in jobs {
-    edit job = @jobs.get_or_insert(name, Job { digest: progress.digest, total: progress.total })
-    for worker, count in progress.committed {
-      @committed += count - (job.committed.get(worker) else 0)
-      job.committed[worker] = count
+// Returns the last value that the batch gives a key, before its pieces.
+pub spec fn latest(records: [(Text, Record)], key: Str, earlier: Record) -> Record {
+  (owner, record) = records.last() else return earlier
+  if owner == key { record } else { latest(records[..records.size - 1], key, earlier) }
+}
+
+// Says that each record has the batch's value for it, or else its earlier one, with each of its
+// pieces rejoined once.
+pub spec fn Store.has_records_of(self, batch: Batch, earlier: Store) -> Bool {
+  every key: Text {
+    every bar: Case {
+      view_of(@record(key), bar)
+        == view_of(latest(batch.records, key, earlier.record(key)), bar)
+          .rejoined_all(batch.pieces, key, @keep)
     }
+  }
+}
+
+// How many of a worker's transactions in a job are committed.
+pub spec fn Store.progress(self, job: Str, worker: Str) -> Int {
+  if @jobs.get(job) is some(found) { found.committed.get(worker) else 0 } else { 0 }
+}
+
+pub spec fn latest_progress(jobs: [(Text, Job)], job: Str, worker: Str, earlier: Int) -> Int {
+  (name, last) = jobs.last() else return earlier
+  if name == job and last.committed.get(worker) is some(count) { return count }
+  latest_progress(jobs[..jobs.size - 1], job, worker, earlier)
+}
+
+// Says that each worker has the batch's count for it, or else its earlier one.
+pub spec fn Store.has_progress_of(self, batch: Batch, earlier: Store) -> Bool {
+  every job: Text {
+    every worker: Text {
+      @progress(job, worker)
+        == latest_progress(batch.jobs, job, worker, earlier.progress(job, worker))
+    }
+  }
+}
+
+pub fn Store.apply(edit self, take batch: Batch) {
+  claim @keep == old @keep
+  claim @has_records_of(old batch, old self)
+  claim @has_progress_of(old batch, old self)
+
+  Batch { jobs, records, pieces } = take batch
+  for at, (key, record) in take records {
+    invariant every other: Text {
+      identical(@record(other), latest((old batch).records[..at], other, (old self).record(other)))
+    }
+
+    @records[key] = record
+  }
+
+  spec replaced = self
+  for at, (key, piece) in pieces {
+    invariant every other: Text {
+      every bar: Case {
+        view_of(@record(other), bar)
+          == view_of(replaced.record(other), bar).rejoined_all(pieces[..at], other, @keep)
+      }
+    }
+
+    @records.get_or_insert(key, Record {}).rejoin(piece, @keep)
+  }
+
+  for at, (name, progress) in jobs {
+    invariant every other: Text {
+      every worker: Text {
+        @progress(other, worker)
+          == latest_progress(jobs[..at], other, worker, (old self).progress(other, worker))
+      }
+    }
+
+    edit job = @jobs.get_or_insert(name, Job { digest: progress.digest, total: progress.total })
+    @committed += job.advance(progress)
   }
 }
 

@@ -57,6 +57,13 @@ pub spec fn View.rejoined(self, piece: Piece, keep: Int) -> View {
   }
 }
 
+// Rejoins each of the pieces that belong to this key once, in order.
+pub spec fn View.rejoined_all(self, pieces: [(Text, Piece)], key: Str, keep: Int) -> View {
+  (owner, piece) = pieces.last() else return self
+  before = @rejoined_all(pieces[..pieces.size - 1], key, keep)
+  if owner == key { before.rejoined(piece, keep) } else { before }
+}
+
 // Says that rejoining the piece, to any record, is the same as applying each of these updates once.
 pub spec fn holds(piece: Piece, updates: [Update], keep: Int) -> Bool {
   every start: View {
