@@ -1,12 +1,17 @@
 // Runs a script's workers side by side, in phases, and logs each phase as one batch.
+part engine_proofs
+
 import cores
 import ./database { Database }
 import ./phases { Phase }
 import ./planner { Planner, Policy }
-import ./scripts { Script }
+import ./records { Piece, Record, Update }
+import ./scripts { KeyId, Script }
 import ./slots { Slot, Slots }
-import ./stores { Batch, Job, Store }
-import ./turns { Turn }
+import ./stores { Batch, Job, Store, latest }
+import ./turns { Share, Turn, is_share_of, updates_to }
+import ./views { View, view_of }
+import ./worst { Case }
 
 // The store has a job of this name, which came from another script.
 pub data NameTaken {}
@@ -28,6 +33,32 @@ fn Run.is_unfinished(self, worker: Size) -> Bool {
 }
 
 fn Run.run_turns(edit self, workers: [Size], phase: Phase, store: Store) -> List<Turn> {
+  claim identical(@script, old @script) and @committed == old @committed
+  claim result.size == workers.size
+  claim every turn in result {
+    every key in turn.changed { phase.is_whole(key) }
+  }
+
+  claim every turn in result {
+    every key, _ in turn.shares { phase.splits.has(key) }
+  }
+
+  claim every at, turn in result {
+    every key, _ in phase.splits {
+      is_share_of(
+        turn.shares.get(key),
+        updates_between(
+          @script,
+          workers[at],
+          @committed[workers[at]],
+          @committed[workers[at]] + turn.committed,
+          key,
+        ),
+        store.keep,
+      )
+    }
+  }
+
   queues = workers.map(
     worker => @script.workers[worker].transactions[@committed[worker]..].first_items(phase.length)
   )
@@ -37,26 +68,132 @@ fn Run.run_turns(edit self, workers: [Size], phase: Phase, store: Store) -> List
 }
 
 // Moves the workers past their turns, and returns what has to be logged for them.
-fn Run.end_turns(edit self, outcome: Outcome) -> Batch {
+fn Run.end_turns(edit self, workers: [Size], ended: [Turn]) -> Batch {
+  proved require is_ascending(workers), workers.size == ended.size
+  claim identical(@script, old @script)
+  claim @committed.size == old @committed.size
+  claim every at, turn in ended {
+    workers[at] < @committed.size
+      and @committed[workers[at]] == (old @committed)[workers[at]] + turn.committed
+  }
+
+  // The batch has every worker's piece of every record, once.
+  claim every key, name in @script.keys {
+    every start: View {
+      every keep: Int {
+        start.rejoined_all(result.pieces, name, keep) == rejoined_shares(start, ended, key, keep)
+      }
+    }
+  }
+
+  // It replaces only the records whose slots changed.
+  claim every key, name in @script.keys {
+    if every turn in ended { not turn.changed.has(key) } {
+      every entry in result.records { entry.0 != name }
+    }
+  }
+
   var job = Job { digest: @script.digest, total: @script.transaction_count() }, batch = Batch {}
-  for at, turn in outcome.turns {
-    worker = outcome.workers[at]
+  for at, turn in ended {
+    invariant every key, name in @script.keys {
+      every start: View {
+        every keep: Int {
+          start.rejoined_all(batch.pieces, name, keep)
+            == rejoined_shares(start, ended[..at], key, keep)
+        }
+      }
+    }
+
+    worker = workers[at]
     @committed[worker] += turn.committed
     job.committed[@script.workers[worker].name] = @committed[worker]
     for key in turn.changed {
       batch.records.push((@script.keys[key], @slots[key].take_change()))
     }
 
-    for key, share in turn.shares { batch.pieces.push((@script.keys[key], share.piece)) }
+    add_pieces(edit batch.pieces, turn, @script)
   }
 
   batch.jobs.push((@script.job, job))
   batch
 }
 
+fn add_pieces(edit pieces: List<(Text, Piece)>, turn: Turn, script: Script) {
+  claim every key, name in script.keys {
+    every start: View {
+      every keep: Int {
+        start.rejoined_all(pieces, name, keep)
+          == with_share(start.rejoined_all(old pieces, name, keep), turn.shares.get(key), keep)
+      }
+    }
+  }
+
+  for key, share in turn.shares {
+    invariant every other, name in script.keys {
+      every start: View {
+        every keep: Int {
+          start.rejoined_all(pieces, name, keep) == with_share(
+            start.rejoined_all(old pieces, name, keep),
+            if _rest.has(other) { none } else { turn.shares.get(other) },
+            keep,
+          )
+        }
+      }
+    }
+
+    pieces.push((script.keys[key], share.piece))
+  }
+}
+
 // Gives the split records' slots the values that the store has rejoined.
 fn Run.reload_splits(edit self, phase: Phase, store: Store) {
   for key, _ in phase.splits { @slots[key] = Slot.new(store.record(@script.keys[key])) }
+}
+
+// Gives each worker its turn, commits what they did, and rejoins the split records.
+fn Run.run_phase(edit self, edit database: Database, workers: [Size], phase: Phase) -> List<Turn> {
+  proved require is_ascending(workers)
+  claim identical(@script, old @script)
+
+  // A split record ends up as if each update that was committed in the phase had been applied once.
+  claim if succeeds {
+    every key, name in @script.keys {
+      if phase.splits.has(key) {
+        every bar: Case {
+          view_of(database.store.record(name), bar)
+            == view_of((old database.store).record(name), bar).after(
+              updates_committed(@script, workers, old @committed, @committed, key),
+              database.store.keep,
+            )
+        }
+      }
+    }
+  }
+
+  spec earlier = @committed
+  spec store = database.store
+  ended = @run_turns(workers, phase, database.store)
+  batch = @end_turns(workers, ended)
+  prove every key, name in @script.keys {
+    if phase.splits.has(key) {
+      every bar: Case {
+        view_of(latest(batch.records, name, store.record(name)), bar)
+            .rejoined_all(batch.pieces, name, store.keep)
+          == view_of(store.record(name), bar)
+            .after(updates_committed(@script, workers, earlier, @committed, key), store.keep)
+      }
+    }
+  } by {
+    if phase.splits.has(key) {
+      prove every turn in ended { not turn.changed.has(key) }
+      not_replaced(batch.records, name, store.record(name))
+      shares_add_up(@script, workers, earlier, @committed, ended, key, store.keep)
+    }
+  }
+
+  database.commit(batch)
+  @reload_splits(phase, database.store)
+  ended
 }
 
 // Runs what's left of the script, and passes each phase to `report` once it's durable.
@@ -75,13 +212,13 @@ pub fn run<E>(
   var workers = List.filled_by(script.workers.size, worker => Size(worker))
   var plan = Planner.new(policy)
   loop {
+    invariant is_ascending(workers)
+
     workers.retain(worker => running.is_unfinished(worker))
     if workers.is_empty() { return }
 
     phase = plan.phase
-    outcome = Outcome { phase, workers, turns: running.run_turns(workers, phase, database.store) }
-    database.commit(running.end_turns(outcome))
-    running.reload_splits(phase, database.store)
+    outcome = Outcome { phase, workers, turns: running.run_phase(edit database, workers, phase) }
     report(outcome)
     plan.advance(outcome.turns)
   }

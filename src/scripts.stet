@@ -14,7 +14,20 @@ pub type Action = get | update(Update)
 pub data Step { key: KeyId, action: Action }
 pub data Transaction { line: Int, steps: List<Step> }
 pub data Worker { name: Text, transactions: List<Transaction> }
-pub data Script { job: Text, digest: [u8; 32], keys: List<Text>, workers: List<Worker> }
+
+pub type Script {
+  pub readonly job: Text,
+  pub readonly digest: [u8; 32],
+  pub readonly keys: List<Text>,
+  pub readonly workers: List<Worker>,
+}
+  // The engine goes by position and the store by name, so no name may have two positions.
+  claim every a, key in @keys {
+    every b in 0..a { @keys[b] != key }
+  }
+  claim every a, worker in @workers {
+    every b in 0..a { @workers[b].name != worker.name }
+  }
 
 // A `get` has no kind.
 pub fn Action.kind(self) -> Kind? {
@@ -96,6 +109,11 @@ pub fn parse(text: Str) -> Script {
   job = parser.job else fail BadLine { line: 1, problem: :no_job }
   var workers = List<Worker>()
   for name, edit transactions in parser.workers {
+    invariant every worker in workers { not _rest.has(worker.name) }
+    invariant every a, worker in workers {
+      every b in 0..a { workers[b].name != worker.name }
+    }
+
     workers.push(Worker { name, transactions: replace(edit transactions, []) })
   }
 

@@ -70,3 +70,11 @@ pub spec fn holds(piece: Piece, updates: [Update], keep: Int) -> Bool {
     if start.as_bad >= 0 { start.rejoined(piece, keep) == start.after(updates, keep) }
   }
 }
+
+pub proof fn one_after_another(first: [Update], second: [Update], keep: Int) {
+  claim every start: View {
+    start.after(first + second, keep) == start.after(first, keep).after(second, keep)
+  }
+
+  if second.size > 0 { one_after_another(first, second[..second.size - 1], keep) }
+}
