@@ -21,6 +21,13 @@ pub data Outcome { phase: read Phase, workers: [Size], turns: List<Turn> }
 
 // Returns how many of each worker's transactions earlier runs have committed.
 fn resume(store: Store, script: Script) -> List<Size> {
+  claim fails == (store.jobs.get(script.job) is some(begun) and begun.digest != script.digest)
+  claim if succeeds {
+    result.size == script.workers.size and every at, worker in script.workers {
+      result[at] == store.progress(script.job, worker.name)
+    }
+  }
+
   job = store.jobs.get(script.job) else return List.filled(script.workers.size, 0)
   if job.digest != script.digest { fail NameTaken {} }
   script.workers.map(worker => job.committed.get(worker.name) else 0)
@@ -77,6 +84,18 @@ fn Run.end_turns(edit self, workers: [Size], ended: [Turn]) -> Batch {
       and @committed[workers[at]] == (old @committed)[workers[at]] + turn.committed
   }
 
+  claim every at, count in @committed { workers.has(at) or count == (old @committed)[at] }
+
+  // The batch has the new count of each worker that had a turn, and no other.
+  claim result.jobs.size == 1 and result.jobs[0].0 == @script.job
+  claim every at, worker in @script.workers {
+    if result.jobs[0].1.committed.get(worker.name) is some(count) {
+      at < @committed.size and count == @committed[at]
+    } else {
+      not workers.has(at)
+    }
+  }
+
   // The batch has every worker's piece of every record, once.
   claim every key, name in @script.keys {
     every start: View {
@@ -95,6 +114,14 @@ fn Run.end_turns(edit self, workers: [Size], ended: [Turn]) -> Batch {
 
   var job = Job { digest: @script.digest, total: @script.transaction_count() }, batch = Batch {}
   for at, turn in ended {
+    invariant every other, worker in @script.workers {
+      if job.committed.get(worker.name) is some(count) {
+        workers[..at].has(other) and other < @committed.size and count == @committed[other]
+      } else {
+        not workers[..at].has(other)
+      }
+    }
+
     invariant every key, name in @script.keys {
       every start: View {
         every keep: Int {
@@ -152,8 +179,17 @@ fn Run.reload_splits(edit self, phase: Phase, store: Store) {
 
 // Gives each worker its turn, commits what they did, and rejoins the split records.
 fn Run.run_phase(edit self, edit database: Database, workers: [Size], phase: Phase) -> List<Turn> {
-  proved require is_ascending(workers)
+  proved require is_ascending(workers), @agrees_with(database.store)
   claim identical(@script, old @script)
+  claim if succeeds { @agrees_with(database.store) }
+  claim if succeeds {
+    every at, count in @committed { workers.has(at) or count == (old @committed)[at] }
+  }
+
+  // A reader in the next phase gets the rejoined value.
+  claim if succeeds {
+    every key, _ in phase.splits { @slots[key].has(database.store.record(@script.keys[key])) }
+  }
 
   // A split record ends up as if each update that was committed in the phase had been applied once.
   claim if succeeds {
@@ -203,6 +239,13 @@ pub fn run<E>(
   take policy: Policy,
   report: fn(Outcome) fails E,
 ) {
+  // It returns only once the store has all of each worker's transactions.
+  claim if succeeds {
+    every worker in script.workers {
+      database.store.progress(script.job, worker.name) >= worker.transactions.size
+    }
+  }
+
   var running = Run {
     script,
     committed: resume(database.store, script),
@@ -212,7 +255,11 @@ pub fn run<E>(
   var workers = List.filled_by(script.workers.size, worker => Size(worker))
   var plan = Planner.new(policy)
   loop {
-    invariant is_ascending(workers)
+    invariant is_ascending(workers) and running.agrees_with(database.store)
+    invariant identical(running.script, script)
+    invariant every at, worker in script.workers {
+      workers.has(at) or running.committed[at] >= worker.transactions.size
+    }
 
     workers.retain(worker => running.is_unfinished(worker))
     if workers.is_empty() { return }

@@ -1,6 +1,14 @@
 // The terms and lemmas for the engine's claims. Nothing here runs.
 part of engine
 
+// Says that the store has each worker just where the run has it, so that a later run would resume
+// from there.
+spec fn Run.agrees_with(self, store: Store) -> Bool {
+  @committed.size == @script.workers.size and every at, worker in @script.workers {
+    @committed[at] == store.progress(@script.job, worker.name)
+  }
+}
+
 spec fn is_ascending(workers: [Size]) -> Bool {
   every a in 0..workers.size {
     every b in 0..a { workers[b] < workers[a] }

@@ -17,6 +17,8 @@ pub locked type Slot { record: Record, version: Int = 0, is_changed: Bool = fals
 
 pub fn Slot.new(take record: Record) -> Slot { Slot { record } }
 
+pub spec fn Slot.has(self, record: Record) -> Bool { @record == record }
+
 pub Slot is Slots {
   fn read(self, _key: Int) -> Record { @record }
 
