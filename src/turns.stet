@@ -1,4 +1,6 @@
 // One worker's turn: the transactions that it runs in one phase, while the others run theirs.
+part turns_proofs
+
 import ./phases { Phase }
 import ./records { Kind, Piece, Record, Update }
 import ./scripts { KeyId, Step, Transaction }
@@ -27,28 +29,6 @@ pub data Turn {
   shares: Map<KeyId, Share> = Map(),
   conflicts: List<Conflict> = [],
   wait: Wait? = none,
-}
-
-spec fn updates_in(steps: [Step], key: Int) -> [Update] {
-  steps.flat_map(step => if step.key == key and step.action is :update(update) {
-    [update]
-  } else {
-    []
-  })
-}
-
-// Every update that the transactions make to one record, in order.
-pub spec fn updates_to(transactions: [Transaction], key: Int) -> [Update] {
-  transactions.flat_map(transaction => updates_in(transaction.steps, key))
-}
-
-// Says that a worker's share of a record is exactly these updates. With none, it has no share.
-pub spec fn is_share_of(share: Share?, updates: [Update], keep: Int) -> Bool {
-  if share is some(made) {
-    holds(made.piece, updates, keep) and made.updates == updates.size
-  } else {
-    updates.is_empty()
-  }
 }
 
 fn Turn.update_piece(edit self, key: KeyId, update: Update, keep: Keep) {
@@ -81,6 +61,11 @@ fn SharedSteps.clear(edit self) {
 
 // Holding all the locks at once makes the transaction atomic. It can't abort, so it never retries.
 fn Turn.update_slots(edit self, transaction: Transaction, shared: SharedSteps, keep: Keep) {
+  proved require shared.is_part_of(transaction.steps)
+  claim every key: KeyId {
+    applied_to(key) == updates_at(transaction.steps, shared.positions, key)
+  }
+
   keys = shared.keys[..]
   atomic Slots[..keys] {
     for at, key in keys {
@@ -117,6 +102,11 @@ pub fn run(transactions: [Transaction], phase: Phase, keep: Keep) -> Turn {
     is_share_of(result.shares.get(key), updates_to(transactions[..result.committed], key), keep)
   }
 
+  // Any other record's slot is given each of its updates once, in the script's order.
+  claim every key: KeyId {
+    phase.splits.has(key) or applied_to(key) == updates_to(transactions[..result.committed], key)
+  }
+
   // It stops at the first transaction that has to wait, and nothing waits in a joined phase.
   claim result.committed <= transactions.size
   claim every transaction in transactions[..result.committed] { phase.admits(transaction) }
@@ -126,6 +116,10 @@ pub fn run(transactions: [Transaction], phase: Phase, keep: Keep) -> Turn {
   var turn = Turn {}, shared = SharedSteps {}
   for done, transaction in transactions {
     invariant turn.committed == done
+    invariant every key: KeyId {
+      phase.splits.has(key) or applied_to(key) == updates_to(transactions[..done], key)
+    }
+
     invariant every key in turn.changed { phase.is_whole(key) }
     invariant every key, _ in phase.splits {
       is_share_of(turn.shares.get(key), updates_to(transactions[..done], key), keep)
@@ -141,6 +135,13 @@ pub fn run(transactions: [Transaction], phase: Phase, keep: Keep) -> Turn {
     is_sampled = phase.is_sampled(transaction.line)
     for at, step in transaction.steps {
       invariant every key in shared.keys { phase.is_whole(key) }
+      invariant shared.is_part_of(transaction.steps)
+      invariant every key: KeyId {
+        phase.splits.has(key)
+          or updates_at(transaction.steps, shared.positions, key)
+            == updates_in(transaction.steps[..at], key)
+      }
+
       invariant every key, _ in phase.splits {
         is_share_of(
           turn.shares.get(key),
