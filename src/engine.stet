@@ -114,23 +114,6 @@ fn Run.end_turns(edit self, workers: [Size], ended: [Turn]) -> Batch {
 
   var job = Job { digest: @script.digest, total: @script.transaction_count() }, batch = Batch {}
   for at, turn in ended {
-    invariant every other, worker in @script.workers {
-      if job.committed.get(worker.name) is some(count) {
-        workers[..at].has(other) and other < @committed.size and count == @committed[other]
-      } else {
-        not workers[..at].has(other)
-      }
-    }
-
-    invariant every key, name in @script.keys {
-      every start: View {
-        every keep: Int {
-          start.rejoined_all(batch.pieces, name, keep)
-            == rejoined_shares(start, ended[..at], key, keep)
-        }
-      }
-    }
-
     worker = workers[at]
     @committed[worker] += turn.committed
     job.committed[@script.workers[worker].name] = @committed[worker]

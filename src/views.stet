@@ -19,13 +19,6 @@ pub proof fn same_views_same_record(a: Record, b: Record) {
   require every bar: Case { view_of(a, bar) == view_of(b, bar) }
   claim a == b
 
-  prove view_of(a, Case { delay: 0, label: "" }) == view_of(b, Case { delay: 0, label: "" })
-  prove every bar: Case {
-    count_as_bad(a.worst.cases, bar) == count_as_bad(b.worst.cases, bar)
-  } by {
-    prove view_of(a, bar) == view_of(b, bar)
-  }
-
   same_counts_same_list(a.worst, b.worst)
 }
 

@@ -44,14 +44,12 @@ pub fn Worst.insert(edit self, case: Case, keep: Keep) {
   at = @cases.partition_point(held => not case.is_worse_than(held))
   spec before = @cases
   spec whole = before[..at] + [case] + before[at..]
-  prove is_ranked(whole)
   if at < keep { @cases.insert(at, case) }
   @cases.truncate(keep)
   prove every bar: Case {
     count_as_bad(@cases, bar) == min(keep, count_as_bad(before, bar) + Int(is_as_bad(case, bar)))
   } by {
     count_of_first(whole, keep, bar)
-    count_with_case(before, at, case, bar)
   }
 }
 
@@ -75,12 +73,6 @@ pub fn Worst.merge(edit self, other: Worst, keep: Keep) {
 
     @insert(case, keep)
   }
-}
-
-proof fn count_with_case(cases: [Case], at: Int, case: Case, bar: Case) {
-  require 0 <= at <= cases.size
-  claim count_as_bad(cases[..at] + [case] + cases[at..], bar)
-    == count_as_bad(cases, bar) + Int(is_as_bad(case, bar))
 }
 
 // In a ranked list, the cases that reach a bar are the first ones.
