@@ -40,6 +40,7 @@ pub unique type Database {
 
 // Recovers the store that's in the folder. If there's none, it creates one with this `keep`.
 pub fn open(folder: Path, keep: Keep) -> Database {
+  claim if succeeds { wal.BlockingLog.is_ok returned true }
   claim if succeeds {
     any watermarks.read(_) returned known { result.store.committed >= known }
   }

@@ -66,6 +66,15 @@ test "what's refused changes nothing" with scenarios {
   })
 }
 
+test "a long script that differs only in its last byte is another script" with scenarios {
+  with_tool(() => {
+    for (amount, exit_code) in [(1, 0), (2, 1)] {
+      write_file("long", "job long\n" + "ann: add k 1\n".repeat(1000) + "ann: add k {amount}")
+      expect run_command("run db long").exit_code == exit_code
+    }
+  })
+}
+
 test "a damaged log is refused, and left as it is" with scenarios {
   with_tool(() => {
     expect run_command("run db monday --phase 1").exit_code == 0
@@ -314,6 +323,11 @@ test "nothing is split with --sample 0, or below --threshold" with scenarios {
   with_tool(() => {
     expect not interleaved_runs(db => run_rivals(db, options)).contains("split")
   })
+}
+
+test "with no options, one transaction in 8 is sampled, and 8 conflicts split a record" {
+  expect policy_for(scripts.parse(monday), RunOptions { keep: none, split: [] })
+    == Policy { length: 10_000, sample_interval: 8, threshold: 8 }
 }
 
 test "a record that's found is reported in every phase that splits it" with scenarios {

@@ -30,3 +30,10 @@ test "a dump rebuilds the store" (records: List<(Text, Record)>, size: BatchSize
   store.dump(size, batch => rebuilt.apply(batch))
   expect rebuilt == store
 }
+
+test "a dump has each record once, in batches of no more than the size given" (size: BatchSize) {
+  var store = Store.new(3), sizes = List<Int>()
+  store.apply(Batch { records: List.filled_by(7, at => ("k{at}", Record { number: at })) })
+  store.dump(size, batch => sizes.push(batch.records.size))
+  expect sizes.sum() == 7 and sizes.all(count => count <= size)
+}
