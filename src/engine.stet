@@ -42,6 +42,10 @@ fn Run.is_unfinished(self, worker: Size) -> Bool {
 fn Run.run_turns(edit self, workers: [Size], phase: Phase, store: Store) -> List<Turn> {
   claim identical(@script, old @script) and @committed == old @committed
   claim result.size == workers.size
+  claim every at, turn in result {
+    @committed[workers[at]] + turn.committed <= @script.workers[workers[at]].transactions.size
+  }
+
   claim every turn in result {
     every key in turn.changed { phase.is_whole(key) }
   }
@@ -167,6 +171,12 @@ fn Run.run_phase(edit self, edit database: Database, workers: [Size], phase: Pha
   claim if succeeds { @agrees_with(database.store) }
   claim if succeeds {
     every at, count in @committed { workers.has(at) or count == (old @committed)[at] }
+  }
+
+  claim if succeeds {
+    every worker in workers {
+      (old @committed)[worker] <= @committed[worker] <= @script.workers[worker].transactions.size
+    }
   }
 
   // A reader in the next phase gets the rejoined value.

@@ -1,4 +1,5 @@
-// Proves that splitting a record can't change its value. Nothing here runs.
+// Proves that splitting a record can't change its value. Nothing here runs. For the same rule about
+// the code that does, see `run_phase` in engine.stet.
 import ./records { Kind, Piece, Record, Update }
 import ./worst { Case, Keep, count_as_bad, same_counts_same_list }
 

@@ -81,7 +81,9 @@ fn run(folder: Path, script: Script, options: RunOptions) {
       and Database.commit.calls.size == reports.phase_lines.calls.size + 1
   }
 
-  // A run that succeeds has printed a report of every phase that it committed.
+  // A run that succeeds has finished its job, and printed a report of every phase that it
+  // committed.
+  claim if succeeds { engine.run returned _ }
   claim if succeeds { reports.phase_lines.calls.size == Database.commit.calls.size }
   claim after reports.phase_lines(_, _) returned lines { print(lines) called }
   claim if succeeds { io.write_stdout never failed }
