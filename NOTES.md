@@ -5,6 +5,8 @@
   speed in a split phase, but a worker's transactions take effect in the order they were written.
 - **What happens to the rest of a script after a kill?** Here a script names its job, and running
   it again resumes that job. So the same script never counts twice, even if that's what was meant.
+- **Should a log that has lost its end be refused, or opened with what's left?** Here it's refused
+  until the user accepts the loss, since old totals would otherwise pass for current ones.
 
 ## Rules that must always hold
 1. A rejoined record is exactly what applying each committed operation once would have made it.
@@ -22,10 +24,12 @@
 - Keys, labels and names are single printable words. A key or a label has no `;`, and a worker's
   name no `:`. N is a whole number of 64 bits, and may be negative.
 - Equal delays are ranked by label, in byte order. A case that's offered twice is listed twice.
+- By default, one transaction in 8 is sampled, and `--threshold` is 8.
 - `--keep` is fixed when the store is created.
 - Different workers' transactions interleave in any order, so a `get`, or a record that takes both
   `add` and `max`, can differ between runs. A phase's readings are printed worker by worker.
-- A `get` is printed at most once. If a run dies between a commit and its report, that reading is lost.
+- A phase is reported at most once. If a run dies between a commit and its report, that phase's
+  readings and the report of its splits are lost.
 - A conflict is another worker's update to a record while a sampled transaction is on its way to lock
   it. It never aborts the transaction. On one core there are none, so only `--split` splits.
 - A record is split when, in one phase, one kind of update has `--threshold` of its sampled conflicts
@@ -45,3 +49,4 @@
   losing the part of the log that it hasn't counted looks like a crash. The same goes if the file
   itself is damaged or lost, or is restored from the same old backup as the log.
 - A `run` that refuses a log for its lost end may first move the broken last batch to commits.torn.
+- Copy a store only while no `run` is using it, or the copy's commits.count may be ahead of its log.

@@ -49,7 +49,7 @@ Given real contention, it finds the records itself. The numbers vary from run to
 | `jobs STORE` | Prints how many transactions each job and each of its workers has committed. |
 
 The exit code is 1 for a script or a `--keep` that's refused, 2 for a wrong argument or a missing
-script or store, 3 if the store fails or is in use, and 4 if output was lost.
+script or store, 3 if the store fails, is damaged or is in use, and 4 if output was lost.
 
 ## Scripts
 
@@ -66,26 +66,50 @@ A record has a number and a list of worst cases, and both start out empty.
 
 ## What's proved
 
-- Gathering updates of one kind into pieces and rejoining them gives the same record as applying
-  each once, and the order of such updates makes no difference (src/laws.stet). That the engine
-  hands over every update and every piece exactly once is only tested.
+These are about the code that runs, except where they name src/laws.stet. They take for granted that
+running the workers on several cores gives each one's own result, in order.
+
+- **Rejoining is exact.** After a phase commits, each split record in the store is what applying each
+  update of the transactions committed in that phase, once, would have made it. The proof follows the
+  updates into the workers' pieces, the batch and the store (`run_phase` in src/engine.stet). The order
+  of updates of one kind makes no difference (src/laws.stet). It stops at the store in memory: that
+  the log, a checkpoint and `show` give back the same is only tested.
 - `add` and `max` compute the sum and the maximum, and a list keeps exactly the worst cases.
-- A worker never reads or updates the shared copy of a split record, and its pieces are all of the
-  kind that their records are split for.
-- A worker stops early only at a transaction that has to wait, nothing waits in a joined phase, and
-  a joined phase is planned after every split phase.
+- **Progress is exact.** The same commit stores how far each worker has got, a resumed job starts from
+  the stored counts, and a run succeeds only once they cover the whole script.
+- **Split records are left alone.** A worker never reads or updates the shared copy of a split record,
+  and its pieces are all of the kind that their records are split for. When the phase ends, the shared
+  copy has the rejoined value.
+- A worker sends each update of any other record to its shared copy once, in the script's order. That
+  the copy applies it, that its new value is logged, and what a `get` prints, are only tested.
+- A worker stops short of its turn only at a transaction that has to wait, nothing waits in a joined
+  phase, and a joined phase is planned after every split phase.
 - A phase is reported only after its commit has succeeded, and a commit rejoins its pieces only
-  after the log has accepted them. What the batch holds, and recovering it, are only tested.
+  after the log has accepted them.
+- **Splits are reported.** A run that succeeds has printed one report for each commit, and a report has
+  a line for every split of its phase. The lines' wording and numbers, and that the engine reports the
+  phase that it ran, are only tested.
+- The workers' policy has the `--phase`, `--sample` and `--threshold` that were given. Their effects
+  are only tested.
+
+## What's checked at run time
+
+Every command refuses a log that has fewer transactions than the store's file commits.count says were
+committed, and exits with 3. NOTES.md has the limits of that. It's proved that the check can't be
+skipped, and that a commit updates the file only after the log. What the file holds is only tested.
+
+Overflow of a record's 128-bit number stops the program. It would take 2^64 additions.
 
 ## What's only tested
 
-- Recovery, by simulating a kill, a power cut and a failing disk at each file operation, and by
-  killing the real program under load (src/crashes.tests, test/load.py).
+- Recovery, by simulating a kill, a power cut and a failing disk at each file operation, with splits
+  of all three kinds that were asked for. Splits that conflicts caused meet a kill or a full disk at
+  each write and sync of their first phases, with and without a power cut after it. Both are run with
+  and without compaction (src/crashes.tests). test/load.py kills the real program under load.
+- Finding damage, by cutting off, zeroing and changing a log at places all along it.
 - That results match running the transactions one at a time, in each worker's order, against an
   independent model (src/model.tests), and that readers see whole transactions.
-- Sampling, the choice of what to split, the reports, parsing, and two commands at once.
-
-Overflow of a record's 128-bit number is checked at run time. It would take 2^64 additions.
+- Sampling, the choice of what to split, `--checkpoint`, parsing, and two commands at once.
 
 ## Speed
 
