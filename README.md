@@ -95,8 +95,9 @@ running the workers on several cores gives each one's own result, in order.
 ## What's checked at run time
 
 Every command refuses a log that has fewer transactions than the store's file commits.count says were
-committed, and exits with 3. NOTES.md has the limits of that. It's proved that the check can't be
-skipped, and that a commit updates the file only after the log. What the file holds is only tested.
+committed, and exits with 3. NOTES.md has the limits of that. It's proved that opening or reading a
+store fails if it has fewer than the count that was read, and that a commit updates the file only after
+the log. That the right count is written and read back is only tested.
 
 Overflow of a record's 128-bit number stops the program. It would take 2^64 additions.
 
