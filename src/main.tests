@@ -178,6 +178,17 @@ test "a store that has no watermark gets one from its next run" with scenarios {
   })
 }
 
+test "a watermark that an editor added a newline to still guards the log" with scenarios {
+  with_tool(() => {
+    expect run_command("run db monday").exit_code == 0
+    saved = read_file_bytes("db/commits.count") else panic("a run writes a watermark")
+    write_file("db/commits.count", concat([saved, "\n"]))
+    run_five_jobs()
+    cut_log_in_third_job()
+    expect is_refused_as_damaged("show db")
+  })
+}
+
 test "a run says so if its output is lost" with scenarios {
   with_tool(() => {
     process = start_command("run db monday")
