@@ -189,6 +189,20 @@ test "a watermark that an editor added a newline to still guards the log" with s
   })
 }
 
+test "whatever the watermark's file held, a run that succeeds leaves the log guarded" (
+  kept: Size,
+  junk: List<u8>,
+) with scenarios {
+  with_tool(() => {
+    run_five_jobs()
+    saved = read_file_bytes("db/commits.count") else panic("a run writes a watermark")
+    write_file("db/commits.count", concat([saved.first_items(kept), junk]))
+    expect run_command("run db {each("first", "monday")}").exit_code == 0
+    cut_log_in_third_job()
+    expect is_refused_as_damaged("show db")
+  })
+}
+
 test "a run says so if its output is lost" with scenarios {
   with_tool(() => {
     process = start_command("run db monday")
