@@ -14,10 +14,11 @@ fn encode(count: Size) -> List<u8> {
   concat([u64(count).le_bytes(), (~splitmix.mix(u64(count))).le_bytes()])
 }
 
-// Contents that can't be trusted promise nothing.
+// Contents that can't be trusted promise nothing. A Writer only replaces the file's first bytes, so
+// any after those don't count.
 fn decode(contents: [u8]) -> Size {
   count = Size.of(contents.le64(0) else return 0) else return 0
-  if contents == encode(count) { count } else { 0 }
+  if contents.starts_with(encode(count)) { count } else { 0 }
 }
 
 // Call this before reading the log, since a writer may add to both meanwhile.
