@@ -1,6 +1,6 @@
 // These tests run the real main on a simulated machine.
 import server/scenarios {
-  CommandResult, read_file_bytes, remove_file, run_command, start_command, write_file,
+  CommandResult, power_loss, read_file_bytes, remove_file, run_command, start_command, write_file,
 }
 import ./model { Observed, Submission }
 import ./probes { interleaved, log_files, logged_batches, read_log }
@@ -198,6 +198,15 @@ test "whatever the watermark's file held, a run that succeeds leaves the log gua
     saved = read_file_bytes("db/commits.count") else panic("a run writes a watermark")
     write_file("db/commits.count", concat([saved.first_items(kept), junk]))
     expect run_command("run db {each("first", "monday")}").exit_code == 0
+    cut_log_in_third_job()
+    expect is_refused_as_damaged("show db")
+  })
+}
+
+test "a finished job's log is still guarded after a power cut" with scenarios {
+  with_tool(() => {
+    run_five_jobs()
+    power_loss()
     cut_log_in_third_job()
     expect is_refused_as_damaged("show db")
   })
