@@ -2,9 +2,9 @@
 // left. A kill just after a split phase's sync is a kill during its rejoin.
 import sim { Sim }
 import tasks
-import server/scenarios { check_all_or_nothing, power_loss, run_command, write_file }
+import server/scenarios { check_all_or_nothing, power_loss, remove_file, run_command, write_file }
 import ./main
-import ./probes { interleaved, logged_batches }
+import ./probes { interleaved, log_files, logged_batches }
 
 // Each of ann's transactions adds 1, and each of bob's 100, so a total says how often each ran.
 // They take turns to have the peak, so it says whose piece was lost.
@@ -58,6 +58,19 @@ test "whatever fails, each commit is applied once, and none that was reported is
     expect run_command(run_job + checkpoint).exit_code == 0
     power_loss()
     expect run_command("show db").stdout == records_after(3, 3)
+  })
+}
+
+test "however a job came to finish, the loss of any of it is noticed, even after a power cut"
+    with scenarios {
+  set_time_limit(120s)
+  checkpoint = each("", " --checkpoint 1")
+  with_tool(() => {
+    _ = simulate(() => run_command(run_job + checkpoint))
+    expect run_command(run_job + checkpoint).exit_code == 0
+    power_loss()
+    for path in log_files { remove_file(path) }
+    expect run_command("show db").stderr.contains("it has 0 of the 6 transactions")
   })
 }
 
