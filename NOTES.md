@@ -44,9 +44,10 @@
 - A log that's damaged, cut off or missing is refused if it lacks a transaction that the store's file
   commits.count has counted. Removing that file accepts the loss of the log's end, and running the jobs
   again then makes it good. Damage before the log's last batch is refused even without that file.
-- commits.count is written before each phase is reported, but isn't synced. After a power cut or a
-  failed write it can be behind, and a store from before it existed has none. Until the next `run`,
-  losing the part of the log that it hasn't counted looks like a crash. The same goes if the file
-  itself is damaged or lost, or is restored from the same old backup as the log.
+- commits.count is written before each phase is reported, and synced before a job is reported complete.
+  A failure of either only prints a warning. After that, or a power cut during a job, it can be behind,
+  and a store from before it existed has none. Until the next `run`, losing the part of the log that it
+  hasn't counted looks like a crash. The same goes if the file itself is damaged or lost, or is
+  restored from the same old backup as the log.
 - A `run` that refuses a log for its lost end may first move the broken last batch to commits.torn.
 - Copy a store only while no `run` is using it, or the copy's commits.count may be ahead of its log.

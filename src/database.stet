@@ -91,6 +91,9 @@ pub fn Database.commit(edit self, take batch: Batch) {
   })
 }
 
+// Makes the watermark durable, since there may be no later run to make up a lost count.
+pub fn Database.close(take self) { (take @watermark).close(@store.committed) }
+
 // Reads the store without changing or locking it. Returns none if its creation was interrupted.
 pub fn read(folder: Path) -> Store? {
   claim if succeeds {

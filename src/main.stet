@@ -107,6 +107,7 @@ fn run(folder: Path, script: Script, options: RunOptions) {
     }
   }
 
+  (take db).close()
   print(reports.completion_line(script, committed))
 }
 

@@ -1,8 +1,8 @@
 // A log that has lost its end looks like one whose writer crashed. To tell them apart, a file
 // beside the log says how many transactions it's known to hold.
 //
-// The file is written after the log's sync, and has no sync of its own. So a crash can leave it
-// behind the log, or torn, but never ahead.
+// The file is written after each of the log's syncs, and is itself synced only when a job is
+// complete. So a crash can leave it behind the log, or torn, but never ahead.
 import error
 import io
 import splitmix
@@ -42,7 +42,7 @@ pub fn check(folder: Path, watermark: Size, found: Size) {
   }
 }
 
-pub type Writer { file: io.File }
+pub unique type Writer { folder: Path, file: io.File }
 
 // Only the process that has the log open may have its Writer.
 pub fn open(folder: Path) -> Writer {
@@ -50,10 +50,18 @@ pub fn open(folder: Path) -> Writer {
     fail error.other("can't open {e.unquoted()}")
   }
 
-  Writer { file }
+  Writer { folder, file }
 }
 
 // The transactions are already durable, so a failure here mustn't fail their commit.
 pub fn Writer.set(self, count: Size) {
   @file.write_at(0, encode(count)) catch e { Log.line("hotsplit: can't update {e.unquoted()}") }
+}
+
+// Makes the count outlast a power cut. It takes a new file, since once a sync of the old one has
+// failed, no later sync can be trusted. As with `set`, a failure loses no transaction.
+pub fn Writer.close(take self, count: Size) {
+  io.save("{@folder}/{file_name}", encode(count)) catch e {
+    Log.line("hotsplit: can't save {e.unquoted()}")
+  }
 }
