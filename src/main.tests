@@ -157,6 +157,16 @@ test "a log that was cut off is refused until its loss is accepted, and rerunnin
   })
 }
 
+test "a run that refuses a log for its broken last batch leaves that batch in it" with scenarios {
+  with_tool(() => {
+    run_five_jobs()
+    cut_log_in_third_job()
+    before = log_files.map(path => read_log(path))
+    expect is_refused_as_damaged("run db monday")
+    expect log_files.map(path => read_log(path)) == before
+  })
+}
+
 test "a store whose log is gone isn't taken for a new one" with scenarios {
   with_tool(() => {
     run_five_jobs()
