@@ -104,12 +104,17 @@ fn cut_log_in_third_job() {
   }
 }
 
+fn store_files() -> List<List<u8>?> {
+  ["0", "1", "count", "torn"].map(ending => read_file_bytes("db/commits.{ending}"))
+}
+
 fn is_refused_as_damaged(command: Str) -> Bool {
   ran = run_command(command)
   ran.exit_code == 3 and ran.stdout == "" and ran.stderr.contains("damaged")
 }
 
-test "wherever a log is cut off or changed, it's refused or it has every commit" with scenarios {
+test "wherever a log is cut off or changed, it's refused and left alone, or it has every commit"
+    with scenarios {
   set_time_limit(120s)
   with_tool(() => {
     run_five_jobs(each("", "--checkpoint 1"))
@@ -122,8 +127,11 @@ test "wherever a log is cut off or changed, it's refused or it has every commit"
         changed[at] ^= 1
         for damaged in [copy log[..at], log[..at] + List.filled(log.size - at, u8(0)), changed] {
           write_file(path, damaged)
+          before = store_files()
           if is_refused_as_damaged("show db") {
             refusals += 1
+            expect is_refused_as_damaged("run db monday")
+            expect store_files() == before
           } else {
             expect run_command("show db") == CommandResult { stdout: "k = 5\n" }
           }
@@ -161,9 +169,9 @@ test "a run that refuses a log for its broken last batch leaves that batch in it
   with_tool(() => {
     run_five_jobs()
     cut_log_in_third_job()
-    before = log_files.map(path => read_log(path))
+    before = store_files()
     expect is_refused_as_damaged("run db monday")
-    expect log_files.map(path => read_log(path)) == before
+    expect store_files() == before
   })
 }
 
@@ -171,9 +179,12 @@ test "a store whose log is gone isn't taken for a new one" with scenarios {
   with_tool(() => {
     run_five_jobs()
     for path in log_files { remove_file(path) }
+    before = store_files()
     for command in ["show db", "run db monday", "jobs db", "run db monday"] {
       expect is_refused_as_damaged(command)
     }
+
+    expect store_files() == before
   })
 }
 
