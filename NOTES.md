@@ -49,5 +49,6 @@
   and a store from before it existed has none. Until the next `run`, losing the part of the log that it
   hasn't counted looks like a crash. The same goes if the file itself is damaged or lost, or is
   restored from the same old backup as the log.
-- A `run` that refuses a log for its lost end may first move the broken last batch to commits.torn.
+- A log that's refused is left as it is. Once its loss is accepted, the next `run` removes its broken
+  last batch, and keeps at most 256 KB of that in commits.torn.
 - Copy a store only while no `run` is using it, or the copy's commits.count may be ahead of its log.

@@ -31,6 +31,25 @@ fn replay(edit replayed: Store?, record: [u8]) -> Bool {
   true
 }
 
+// Replays the log without changing it. Fails if it has fewer transactions than are known of.
+fn read_log(folder: Path, known: Size) -> Store? {
+  claim if succeeds { (result?.committed else 0) >= known }
+
+  loop {
+    var replayed: Store? = none
+
+    // `busy` means that a writer compacted the log under this reader.
+    wal.read(folder, log_name, record => replay(edit replayed, record)) catch e {
+      if e.cause is :busy { continue }
+      if e.cause is :missing { watermarks.check(folder, known, 0) }
+      fail e
+    }
+
+    watermarks.check(folder, known, replayed?.committed else 0)
+    return replayed
+  }
+}
+
 // Only one process at a time can have a folder's Database open.
 pub unique type Database {
   pub readonly store: Store,
@@ -45,7 +64,10 @@ pub fn open(folder: Path, keep: Keep) -> Database {
     any watermarks.read(_) returned known { result.store.committed >= known }
   }
 
+  // Opening a log discards its broken end, so a log that's to be refused has to be found first.
   known = watermarks.read(folder)
+  if known > 0 { _ = read_log(folder, known) }
+
   var replayed: Store? = none
   var log = wal.open_blocking(folder, log_name, record => replay(edit replayed, record))
 
@@ -100,21 +122,9 @@ pub fn read(folder: Path) -> Store? {
     any watermarks.read(_) returned known { (result?.committed else 0) >= known }
   }
 
-  known = watermarks.read(folder)
-  loop {
-    var replayed: Store? = none
+  store = read_log(folder, watermarks.read(folder))
 
-    // `busy` means that a writer compacted the log under this reader.
-    wal.read(folder, log_name, record => replay(edit replayed, record)) catch e {
-      if e.cause is :busy { continue }
-      if e.cause is :missing { watermarks.check(folder, known, 0) }
-      fail e
-    }
-
-    watermarks.check(folder, known, replayed?.committed else 0)
-
-    // A writer may not have synced its last batch, and what's returned has to outlast a power cut.
-    io.sync_tree(folder) catch e { fail error.other("can't sync {e.unquoted()}") }
-    return replayed
-  }
+  // A writer may not have synced its last batch, and what's returned has to outlast a power cut.
+  io.sync_tree(folder) catch e { fail error.other("can't sync {e.unquoted()}") }
+  store
 }
