@@ -380,6 +380,17 @@ test "nothing is split with --sample 0, or below --threshold" with scenarios {
   })
 }
 
+test "two transactions can't reach a threshold of three, however often they use the record"
+    with scenarios {
+  with_tool(() => {
+    write_file("wide", "job wide\n" + "ann: add k 1; add k 1; add k 1\nbob: add k 1\n".repeat(15))
+    printed =
+      interleaved_runs(db => run_command("run {db} wide --phase 1 --sample 1 --threshold 3").stdout)
+    expect printed.count("job wide is complete") == 20
+    expect printed.lines().first_where(line => line.contains("contested")) is none
+  })
+}
+
 test "with no options, one transaction in 8 is sampled, and 8 conflicts split a record" {
   expect policy_for(scripts.parse(monday), RunOptions { keep: none, split: [] })
     == Policy { length: 10_000, sample_interval: 8, threshold: 8 }
