@@ -54,6 +54,33 @@ test "a sampled transaction notes a record that changed on its way to the locks,
   expect turn.readings[0].record.number == 11
 }
 
+type FewKeys = Int where 0 <= it < 3
+
+test "a collision is one conflict, and counts only for a split that the transaction could use" (
+  drawn: List<(FewKeys, scripts.Action)>,
+  raced: List<FewKeys>,
+) {
+  transaction = Transaction { line: 2, steps: drawn.map(((key, action)) => Step { key, action }) }
+  var table = List.filled_by(3, _ => Slot.new(Record {})), turn = Turn {}, shared = SharedSteps {}
+  with Slots = edit table {
+    for at, step in transaction.steps { shared.add(step.key, at, true) }
+    for key in raced { _ = Slots.apply(key, :add(10), 3) }
+    turn.update_slots(transaction, shared, 3)
+  }
+
+  for key in 0..3 {
+    has_collided = raced.has(key) and transaction.steps.any(step => step.key == key)
+    expect turn.conflicts.count(conflict => conflict.key == key) == Int(has_collided)
+  }
+
+  for conflict in turn.conflicts {
+    for kind in Kind.all {
+      splits = Map.of_pairs([(conflict.key, Split { kind, reason: :asked_for })])
+      expect (conflict.kind == kind) == (Phase { length: 1, splits }.blocker(transaction) is none)
+    }
+  }
+}
+
 // Every transaction is sampled, and the workers run in many orders.
 fn conflicts_of(lines: Str) -> List<Conflict> {
   script = scripts.parse("job j\n{lines.repeat(3)}")
