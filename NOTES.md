@@ -32,6 +32,8 @@
   readings and the report of its splits are lost.
 - A conflict is another worker's update to a record while a sampled transaction is on its way to lock
   it. It never aborts the transaction. On one core there are none, so only `--split` splits.
+- A transaction has at most one conflict for each record. That counts toward a kind of update only if
+  the transaction does nothing else to the record.
 - A record is split when, in one phase, one kind of update has `--threshold` of its sampled conflicts
   and more than half of them.
 - It stays split while at least two workers update it, with at least 16 updates in the phase and 16

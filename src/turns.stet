@@ -18,7 +18,8 @@ pub data Share { piece: Piece, updates: Int }
 pub data Wait { line: Int, key: KeyId }
 
 // Another worker changed the record while a sampled transaction was on its way to lock it. `kind`
-// is what that transaction came to do, and is none for a `get`.
+// is what that transaction came to do to it. It's none if no split would have let the transaction
+// run, because it reads the record or brings it two kinds of update.
 pub data Conflict { key: KeyId, kind: Kind? }
 
 // Nothing here is durable until the phase has been logged.
@@ -59,6 +60,18 @@ fn SharedSteps.clear(edit self) {
   @versions.clear()
 }
 
+// Notes one conflict for each record that another worker got to first.
+fn Turn.note_conflicts(edit self, transaction: Transaction, raced: Set<KeyId>) {
+  var kinds = Map<KeyId, Kind?>()
+  for step in transaction.steps {
+    if not raced.has(step.key) { continue }
+    edit kind = kinds.get_or_insert(step.key, step.action.kind())
+    if kind != step.action.kind() { kind = none }
+  }
+
+  for key, kind in kinds { @conflicts.push(Conflict { key, kind }) }
+}
+
 // Holding all the locks at once makes the transaction atomic. It can't abort, so it never retries.
 fn Turn.update_slots(edit self, transaction: Transaction, shared: SharedSteps, keep: Keep) {
   proved require shared.is_part_of(transaction.steps)
@@ -67,13 +80,11 @@ fn Turn.update_slots(edit self, transaction: Transaction, shared: SharedSteps, k
   }
 
   keys = shared.keys[..]
+  var raced = Set<KeyId>()
   atomic Slots[..keys] {
     for at, key in keys {
       if shared.versions.get(at) is some(version) and Slots.version(key) != version {
-        @conflicts.push(Conflict {
-          key,
-          kind: transaction.steps[shared.positions[at]].action.kind(),
-        })
+        raced.add(key)
       }
     }
 
@@ -84,6 +95,8 @@ fn Turn.update_slots(edit self, transaction: Transaction, shared: SharedSteps, k
       }
     }
   }
+
+  if not raced.is_empty() { @note_conflicts(transaction, raced) }
 }
 
 // Runs the transactions in order, up to the first that has to wait for the joined phase.

@@ -49,7 +49,7 @@ test "a sampled transaction notes a record that changed on its way to the locks,
     turn.update_slots(transaction, shared, 3)
   }
 
-  noted: List<Conflict> = [Conflict { key: 0, kind: :add }, Conflict { key: 0, kind: none }]
+  noted: List<Conflict> = [Conflict { key: 0, kind: none }]
   expect turn.conflicts == if is_sampled { noted } else { [] }
   expect turn.readings[0].record.number == 11
 }
