@@ -66,6 +66,20 @@ test "what's refused changes nothing" with scenarios {
   })
 }
 
+test "a script in Latin-1 is refused, with its line" with scenarios {
+  with_tool(() => {
+    write_file("latin", concat(["job j\nann: add k 1\nann: worst k 9 Z", [u8(0xfc)], "rich\n"]))
+    expect run_command("run db latin") == failure(1, "line 3: the line isn't UTF-8")
+  })
+}
+
+test "a file that's given as the store is a wrong argument" with scenarios {
+  with_tool(() => {
+    expect run_command("show monday") == failure(2, "there's no store in monday")
+    expect run_command("run monday monday") == failure(2, "a store has to be in a folder")
+  })
+}
+
 test "a long script that differs only in its last byte is another script" with scenarios {
   with_tool(() => {
     for (amount, exit_code) in [(1, 0), (2, 1)] {
