@@ -80,6 +80,35 @@ test "a file that's given as the store is a wrong argument" with scenarios {
   })
 }
 
+test "whatever bytes a line has, it runs, or it's refused by its number and makes no store" (
+  junk: List<u8>,
+) with scenarios {
+  with_tool(() => {
+    line = concat([each("", "ann: worst k 1 m"), junk.filter(byte => byte != '\n')])
+    write_file("odd", concat(["job j\n", line, "\nann: add k 1"]))
+    ran = run_command("run db odd")
+    if ran.exit_code == 0 {
+      expect run_command("show db k").stdout.starts_with("k = ")
+    } else {
+      expect ran.exit_code == 1 and ran.stderr.starts_with("hotsplit: line 2: ")
+      expect run_command("show db").exit_code == 2
+    }
+  })
+}
+
+test "a path that has no store is never blamed on a failing store" with scenarios {
+  (path, can_be_made) =
+    each(("new", true), ("new/db", true), ("other", true), ("monday", false), ("monday/db", false))
+  with_tool(() => {
+    write_file("other/notes", "")
+    for command in ["show", "jobs"] {
+      expect run_command("{command} {path}") == failure(2, "there's no store in {path}")
+    }
+
+    expect run_command("run {path} monday").exit_code == if can_be_made { 0 } else { 2 }
+  })
+}
+
 test "a long script that differs only in its last byte is another script" with scenarios {
   with_tool(() => {
     for (amount, exit_code) in [(1, 0), (2, 1)] {
