@@ -20,7 +20,7 @@
 ## Other rules
 - A job's name belongs to the exact text of its script, comments included. Another script with that
   name is refused. A script with no transactions doesn't claim its name.
-- A script with a bad line is refused whole, before the store is opened.
+- A script with a bad line, or one that isn't UTF-8, is refused whole, before the store is opened.
 - Keys, labels and names are single printable words. A key or a label has no `;`, and a worker's
   name no `:`. N is a whole number of 64 bits, and may be negative.
 - Equal delays are ranked by label, in byte order. A case that's offered twice is listed twice.

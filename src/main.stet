@@ -47,9 +47,17 @@ fn store_failure(e: error.Error) -> Failure {
   )
 }
 
+// The log's errors don't tell this mistake from a failing disk.
+fn is_file_in_the_way(folder: Path) -> Bool {
+  _ = io.Folder.open_to_read(folder) catch e { return e.reason is :not_folder }
+  false
+}
+
 fn read_script(file: cli.File) -> Script {
-  text = io.read_text(file.path()) catch e { fail Failure.unusable("{e.unquoted()}") }
-  scripts.parse(text) catch e { fail Failure.refused("line {e.line}: {e.problem.message}") }
+  contents = io.read(file.path()) catch e { fail Failure.unusable("{e.unquoted()}") }
+  scripts.parse_bytes(contents) catch e {
+    fail Failure.refused("line {e.line}: {e.problem.message}")
+  }
 }
 
 fn policy_for(script: Script, options: RunOptions) -> Policy {
@@ -89,7 +97,11 @@ fn run(folder: Path, script: Script, options: RunOptions) {
   claim if succeeds { io.write_stdout never failed }
 
   policy = policy_for(script, options)
-  var db = database.open(folder, options.keep else default_keep) catch e { fail store_failure(e) }
+  var db = database.open(folder, options.keep else default_keep) catch e {
+    if is_file_in_the_way(folder) { fail Failure.unusable("a store has to be in a folder") }
+    fail store_failure(e)
+  }
+
   if options.keep is some(keep) and keep != db.store.keep {
     fail Failure.refused("this store was made with --keep {db.store.keep}, which can't be changed")
   }
@@ -113,7 +125,7 @@ fn run(folder: Path, script: Script, options: RunOptions) {
 
 fn read_store(folder: cli.File) -> Store {
   store = database.read(folder.path()) catch e {
-    if e.cause is not :missing { fail store_failure(e) }
+    if e.cause is not :missing and not is_file_in_the_way(folder.path()) { fail store_failure(e) }
     none
   }
 

@@ -42,6 +42,7 @@ pub table Problem | message: LogLine {
   bad_operation   | "expected add KEY N, max KEY N, worst KEY N LABEL or get KEY"
   bad_number      | "expected a whole number that fits in 64 bits"
   bad_name        | "a name has a character that can't be printed"
+  not_utf8        | "the line isn't UTF-8"
 }
 
 pub data BadLine { line: Int, problem: Problem }
@@ -118,4 +119,13 @@ pub fn parse(text: Str) -> Script {
   }
 
   Script { job, digest: sha256.sha256(text), keys: parser.key_ids.keys(), workers }
+}
+
+pub fn parse_bytes(contents: [u8]) -> Script {
+  if contents.utf8() is some(text) { return parse(text) }
+  for index, line in contents.split('\n').list() {
+    if line.utf8() is none { fail BadLine { line: index + 1, problem: :not_utf8 } }
+  }
+
+  panic("lines of UTF-8 make up a text of UTF-8")
 }
