@@ -82,10 +82,12 @@ running the workers on several cores gives each one's own result, in order.
   copy has the rejoined value.
 - A worker sends each update of any other record to its shared copy once, in the script's order. That
   the copy applies it, that its new value is logged, and what a `get` prints, are only tested.
-- A worker stops short of its turn only at a transaction that has to wait, nothing waits in a joined
-  phase, and a joined phase is planned after every split phase.
+- A worker stops short of its turn only at a transaction that has to wait, and then notes that line and
+  a record that it waits for. Nothing waits in a joined phase, and a run never has two split phases in
+  a row.
 - A phase is reported only after its commit has succeeded, and a commit rejoins its pieces only
-  after the log has accepted them.
+  after the log has accepted that same batch.
+- Reading a store for `show` or `jobs` succeeds only if it has synced the store.
 - **Splits are reported.** A run that succeeds has printed one report for each commit, and a report has
   a line for every split of its phase. The lines' wording and numbers, and that the engine reports the
   phase that it ran, are only tested.

@@ -95,7 +95,10 @@ pub fn Database.set_checkpoint_size(edit self, size: Size) { @log.set_checkpoint
 // Makes the batch durable, and only then applies it, which rejoins its pieces. So a kill during the
 // rejoin loses nothing but memory, and the next `open` rejoins the same pieces from the log.
 pub fn Database.commit(edit self, take batch: Batch) {
-  claim before Store.apply(_, _) { wal.BlockingLog.append returned _ }
+  claim before Store.apply(_, applied) {
+    wal.BlockingLog.append(_, bytes.encode(Entry.batch(applied))) returned _
+  }
+
   claim before watermarks.Writer.set(_, _) { wal.BlockingLog.append returned _ }
   claim if succeeds { @store.has_records_of(old batch, old @store) }
   claim if succeeds { @store.has_progress_of(old batch, old @store) }
@@ -118,6 +121,7 @@ pub fn Database.close(take self) { (take @watermark).close(@store.committed) }
 
 // Reads the store without changing or locking it. Returns none if its creation was interrupted.
 pub fn read(folder: Path) -> Store? {
+  claim if succeeds { io.sync_tree returned _ }
   claim if succeeds {
     any watermarks.read(_) returned known { (result?.committed else 0) >= known }
   }

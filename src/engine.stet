@@ -239,6 +239,13 @@ pub fn run<E>(
     }
   }
 
+  // Whoever waits in a split phase gets a joined phase next.
+  claim before Run.run_phase(phase: next) {
+    next.is_joined()
+      or Run.run_phase never called
+      or (last Run.run_phase(phase: previous) returned _ and previous.is_joined())
+  }
+
   var running = Run {
     script,
     committed: resume(database.store, script),

@@ -49,9 +49,19 @@ pub spec fn Phase.admits(self, transaction: Transaction) -> Bool {
   }
 }
 
+// Says that the record is split, and that the transaction reads it or brings it another kind.
+pub spec fn Phase.is_blocked_by(self, transaction: Transaction, key: KeyId) -> Bool {
+  @splits.get(key) is some(split)
+    and transaction.steps.any(
+      step => step.key == key
+        and not (step.action is :update(update) and update.kind() == split.kind)
+    )
+}
+
 // Returns the split record that keeps a transaction from running in this phase, if there is one.
 pub fn Phase.blocker(self, transaction: Transaction) -> KeyId? {
   claim (result is none) == @admits(transaction)
+  claim if result is some(key) { @is_blocked_by(transaction, key) }
 
   transaction.steps.first_where(step => @route(step) is :must_wait)?.key
 }

@@ -126,6 +126,15 @@ pub fn run(transactions: [Transaction], phase: Phase, keep: Keep) -> Turn {
   claim result.committed == transactions.size or not phase.admits(transactions[result.committed])
   claim if phase.is_joined() { result.committed == transactions.size }
 
+  // A worker that stops short says at which transaction, and names a record that it waits for.
+  claim if result.wait is some(wait) {
+    transactions.get(result.committed) is some(stopped)
+      and wait.line == stopped.line
+      and phase.is_blocked_by(stopped, wait.key)
+  } else {
+    result.committed == transactions.size
+  }
+
   var turn = Turn {}, shared = SharedSteps {}
   for done, transaction in transactions {
     invariant turn.committed == done
