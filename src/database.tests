@@ -49,3 +49,9 @@ test "a log begins with its one `created`, and holds nothing unknown" {
   expect not replay(edit replayed, bytes.encode(Entry.created(3)))
   expect not replay(edit replayed, "junk")
 }
+
+test "a watermark that can't be read isn't taken for a missing one" {
+  open("db", 3).close()
+  Fs.denied = ["db/commits.count"]
+  expect read("db") fails error.Error { .. }
+}
