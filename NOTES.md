@@ -1,6 +1,14 @@
 # Notes
 
 ## Open questions about the spec
+- **Should a report outlast a kill?** Here a phase is reported at most once. A run that dies between a
+  commit and its report, as in any kill during a rejoin, loses that phase's readings and the report of
+  its splits, and resuming doesn't repeat them. On a busy job, that's more than half of all kills.
+  The alternative is to log each report with its phase, and risk printing one twice.
+- **Should a short job be split?** Conflicts only take effect in the next phase, and each run starts
+  afresh. So unless `--split` asks, nothing is split or reported as contested in a job whose workers
+  each have no more than `--phase` transactions, even with 1,000 workers on one record. The alternative
+  is a short first phase, or a store that remembers its splits.
 - **Does a worker go on while one of its transactions waits?** Here it doesn't. That costs some
   speed in a split phase, but a worker's transactions take effect in the order they were written.
 - **What happens to the rest of a script after a kill?** Here a script names its job, and running
@@ -15,7 +23,7 @@
 3. Nobody reads a record while it's split. The transaction waits for the joined phase, and then runs.
 4. A record is split for only one kind of operation at a time. Any other kind waits like a read.
 5. A transaction is seen whole or not at all, and each worker's take effect in the script's order.
-6. Every record that's split is reported, with the reason.
+6. Every record that's split is reported, with the reason, unless the run dies or loses its output first.
 
 ## Other rules
 - A job's name belongs to the exact text of its script, comments included. Another script with that
@@ -28,8 +36,6 @@
 - `--keep` is fixed when the store is created.
 - Different workers' transactions interleave in any order, so a `get`, or a record that takes both
   `add` and `max`, can differ between runs. A phase's readings are printed worker by worker.
-- A phase is reported at most once. If a run dies between a commit and its report, that phase's
-  readings and the report of its splits are lost.
 - A conflict is another worker's update to a record while a sampled transaction is on its way to lock
   it. It never aborts the transaction. On one core there are none, so only `--split` splits.
 - A transaction has at most one conflict for each record. That counts toward a kind of update only if
@@ -45,7 +51,8 @@
   it, see whole phases with their pieces rejoined, and sync the store before they print.
 - A log that's damaged, cut off or missing is refused if it lacks a transaction that the store's file
   commits.count has counted. Removing that file accepts the loss of the log's end, and running the jobs
-  again then makes it good. Damage before the log's last batch is refused even without that file.
+  again then makes it good. Damage before the log's last batch, and a cut in its compacted part, are
+  refused even without that file.
 - commits.count is written before each phase is reported, and synced before a job is reported complete.
   A failure of either only prints a warning. After that, or a power cut during a job, it can be behind,
   and a store from before it existed has none. Until the next `run`, losing the part of the log that it

@@ -109,7 +109,9 @@ Overflow of a record's 128-bit number stops the program. It would take 2^64 addi
   of all three kinds that were asked for. Splits that conflicts caused meet a kill or a full disk at
   each write and sync of their first phases, with and without a power cut after it. Both are run with
   and without compaction (src/crashes.tests). test/load.py kills the real program under load.
-- Finding damage, by cutting off, zeroing and changing a log at places all along it.
+- Finding damage, and leaving a refused log as it is, by cutting off, zeroing and changing a log at
+  places all along it. That a finished job's count outlasts a power cut, after a fault at each file
+  operation of an earlier run.
 - That results match running the transactions one at a time, in each worker's order, against an
   independent model (src/model.tests), and that readers see whole transactions.
 - Sampling, the choice of what to split, `--checkpoint`, parsing, and two commands at once.
@@ -119,4 +121,5 @@ Overflow of a record's 128-bit number stops the program. It would take 2^64 addi
 On four cores, two million transactions that each update three hot records take 2.0 s, against
 2.6 s with `--sample 0`, which turns detection off. Loading the script is 1.6 s of each. The store
 and the script are held in memory, which came to 590 MB for that run. Inserting a case takes time in
-proportion to `--keep`, which starts to show beyond some thousands.
+proportion to `--keep`, which starts to show beyond some thousands. A run reads the store's log twice
+before it starts, which takes 0.7 s for two million records.
