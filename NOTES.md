@@ -47,8 +47,8 @@
 - Phases are measured in transactions, not time. In a split phase, each worker runs up to `--phase`.
   If another is due, the joined phase between them runs what the longest turn fell short of that, and
   at least a sixteenth of it. With nothing to split, all phases are joined and of full length.
-- Only one `run` can use a store at a time, and a second fails at once. `show` and `jobs` work beside
-  it, see whole phases with their pieces rejoined, and sync the store before they print.
+- Only one `run` can use a store at a time, and a second fails without waiting for it. `show` and `jobs`
+  work beside it, see whole phases with their pieces rejoined, and sync the store before they print.
 - A log that's damaged, cut off or missing is refused if it lacks a transaction that the store's file
   commits.count has counted. Removing that file accepts the loss of the log's end, and running the jobs
   again then makes it good. Damage before the log's last batch, and a cut in its compacted part, are
