@@ -9,12 +9,6 @@
   afresh. So unless `--split` asks, nothing is split or reported as contested in a job whose workers
   each have no more than `--phase` transactions, even with 1,000 workers on one record. The alternative
   is a short first phase, or a store that remembers its splits.
-- **Does a worker go on while one of its transactions waits?** Here it doesn't. That costs some
-  speed in a split phase, but a worker's transactions take effect in the order they were written.
-- **What happens to the rest of a script after a kill?** Here a script names its job, and running
-  it again resumes that job. So the same script never counts twice, even if that's what was meant.
-- **Should a log that has lost its end be refused, or opened with what's left?** Here it's refused
-  until the user accepts the loss, since old totals would otherwise pass for current ones.
 
 ## Rules that must always hold
 1. A rejoined record is exactly what applying each committed operation once would have made it.
@@ -26,6 +20,10 @@
 6. Every record that's split is reported, with the reason, unless the run dies or loses its output first.
 
 ## Other rules
+- A worker whose transaction waits doesn't run ahead, even if its later ones could run.
+- A script names its job, and running it again resumes that job. So the same script never counts twice.
+- A log that has lost its end is refused until the user accepts the loss, since old totals would
+  otherwise pass for current ones.
 - A job's name belongs to the exact text of its script, comments included. Another script with that
   name is refused. A script with no transactions doesn't claim its name.
 - A script with a bad line, or one that isn't UTF-8, is refused whole, before the store is opened.
