@@ -276,11 +276,48 @@ test "a finished job's log is still guarded after a power cut" with scenarios {
   })
 }
 
+fn lose_output(command: Str) {
+  process = start_command(command)
+  process.close_output()
+  expect process.wait_for_exit(1m) == 4
+}
+
 test "a run says so if its output is lost" with scenarios {
+  with_tool(() => lose_output("run db monday"))
+}
+
+// This is examples/monday.txt.
+const example = """
+  job monday
+
+  # Two workers record matches, and a third watches the region's totals.
+  ann: add eu.matches 1; max eu.peak 87; worst eu.slow 87 match-1
+  bob: add eu.matches 1; max eu.peak 95; worst eu.slow 95 match-2
+  ann: add eu.matches 1; max eu.peak 40; worst eu.slow 40 match-3
+  cat: get eu.matches; get eu.peak
+  """
+
+test "a report that was lost is printed first by the job's next run" with scenarios {
+  command = "run db example --split add:eu.matches"
   with_tool(() => {
-    process = start_command("run db monday")
-    process.close_output()
-    expect process.wait_for_exit(1m) == 4
+    write_file("example", example)
+    if each(false, true) {
+      // The fourth sync is the first phase's, so this is a kill during its rejoin.
+      expect simulate(replay: "crash(Disk.sync, 4)", () => run_command(command)).stdout == ""
+    } else {
+      lose_output(command)
+    }
+
+    expect run_command("run db example").stdout == """
+      split phase: 3 committed earlier
+        split eu.matches for add (asked for), rejoined 3 updates in 2 pieces
+        cat, line 7: waits for eu.matches
+      joined phase: 1 committed
+        cat, line 7: eu.matches = 3
+        cat, line 7: eu.peak = 95
+      job monday is complete: 1 committed now, 3 earlier
+
+      """
   })
 }
 
