@@ -1,10 +1,6 @@
 # Notes
 
 ## Open questions about the spec
-- **Should a report outlast a kill?** Here a phase is reported at most once. A run that dies between a
-  commit and its report, as in any kill during a rejoin, loses that phase's readings and the report of
-  its splits, and resuming doesn't repeat them. On a busy job, that's more than half of all kills.
-  The alternative is to log each report with its phase, and risk printing one twice.
 - **Should a short job be split?** Conflicts only take effect in the next phase, and each run starts
   afresh. So unless `--split` asks, nothing is split or reported as contested in a job whose workers
   each have no more than `--phase` transactions, even with 1,000 workers on one record. The alternative
@@ -17,7 +13,11 @@
 3. Nobody reads a record while it's split. The transaction waits for the joined phase, and then runs.
 4. A record is split for only one kind of operation at a time. Any other kind waits like a read.
 5. A transaction is seen whole or not at all, and each worker's take effect in the script's order.
-6. Every record that's split is reported, with the reason, unless the run dies or loses its output first.
+6. Every record that's split is reported, with the reason.
+7. Once a job is reported complete, every one of its readings and splits has been printed at least once,
+   however often it was interrupted.
+8. A report is only ever of a phase that was committed, and repeating it never changes a record or a
+   reading.
 
 ## Other rules
 - A worker whose transaction waits doesn't run ahead, even if its later ones could run.
@@ -45,6 +45,15 @@
 - Phases are measured in transactions, not time. In a split phase, each worker runs up to `--phase`.
   If another is due, the joined phase between them runs what the longest turn fell short of that, and
   at least a sixteenth of it. With nothing to split, all phases are joined and of full length.
+- A report counts as printed once it's written to standard output. The store is only told so for a
+  job's final report, so after any failure the next run may repeat one that was printed in full.
+- If the store can't record that the final report was printed, the run exits with 3, without saying that
+  the job is complete. If the log loses only that entry, nothing is refused, and the report is repeated.
+- A run that's refused prints no report, and leaves the stored one for the next.
+- Printed reports stay in the log until it's next compacted. After that, the store has at most one report
+  for each job whose last run failed.
+- A store from before reports were logged has none to repeat. Once a run has logged one, the program of
+  that time can't open the store.
 - Only one `run` can use a store at a time, and a second fails without waiting for it. `show` and `jobs`
   work beside it, see whole phases with their pieces rejoined, and sync the store before they print.
 - A log that's damaged, cut off or missing is refused if it lacks a transaction that the store's file

@@ -8,8 +8,8 @@ worker. It then alternates between two phases:
   split record, or brings it another kind of operation, waits.
 - The pieces are then rejoined, and in the **joined phase** every transaction can run.
 
-Workers run on real threads. Each phase is synced to a log in the store's folder before it's
-rejoined or reported.
+Workers run on real threads. Each phase is synced to a log in the store's folder, with its report,
+before it's rejoined or printed.
 
 ## Running it
 
@@ -51,6 +51,22 @@ Given real contention, it finds the records itself. The numbers vary from run to
 The exit code is 1 for a script or a `--keep` that's refused, 2 for a wrong argument or a missing
 script or store, 3 if the store fails, is damaged or is in use, and 4 if output was lost.
 
+If a run fails or is killed, the job's next run first prints the report of the last phase that was
+committed, unless the store knows that it was printed. That report has the readings of its own time, and
+its first line ends in `earlier`. You may have seen it already. After a run that exits with 0, nothing
+is repeated.
+
+    $ tmp/main run other examples/monday.txt --split add:eu.matches > /dev/full
+    hotsplit: output was lost: standard output: the disk is full
+    $ tmp/main run other examples/monday.txt
+    split phase: 3 committed earlier
+      split eu.matches for add (asked for), rejoined 3 updates in 2 pieces
+      cat, line 7: waits for eu.matches
+    joined phase: 1 committed
+      cat, line 7: eu.matches = 3
+      cat, line 7: eu.peak = 95
+    job monday is complete: 1 committed now, 3 earlier
+
 ## Scripts
 
 A script begins with `job NAME`. Each later line is one transaction, written
@@ -85,8 +101,13 @@ running the workers on several cores gives each one's own result, in order.
 - A worker stops short of its turn only at a transaction that has to wait, and then notes that line and
   a record that it waits for. Nothing waits in a joined phase, and a run never has two split phases in
   a row.
-- A phase is reported only after its commit has succeeded, and a commit rejoins its pieces only
-  after the log has accepted that same batch.
+- A commit rejoins its pieces and stores its report only after the log has accepted that same batch.
+- **A report is kept until it's printed.** Each commit stores its phase's report, and never in place of
+  another. A run drops a report only after printing it, and succeeds only once its job has none left.
+  Dropping one changes no record, no count and no other job's report. It stops at the store in memory:
+  that the log and a checkpoint give the report back after a failure is only tested.
+- Until its job is complete, a run prints nothing but that job's stored report, marked if an earlier run
+  committed it. The mark's wording is only tested.
 - Reading a store for `show` or `jobs` succeeds only if it has synced the store.
 - **Splits are reported.** A run that succeeds has printed one report for each commit, and a report has
   a line for every split of its phase. The lines' wording and numbers, and that the engine reports the
@@ -109,6 +130,10 @@ Overflow of a record's 128-bit number stops the program. It would take 2^64 addi
   of all three kinds that were asked for. Splits that conflicts caused meet a kill or a full disk at
   each write and sync of their first phases, with and without a power cut after it. Both are run with
   and without compaction (src/crashes.tests). test/load.py kills the real program under load.
+- That every reading and split is printed, that a repeat says `earlier`, and that nothing is repeated
+  after a success, with a fault at each file operation, and with drawn sequences of kills, power cuts,
+  failing disks, lost output and other jobs (src/interruptions.tests). That compaction drops printed
+  reports.
 - Finding damage, and leaving a refused log as it is, by cutting off, zeroing and changing a log at
   places all along it. That a finished job's count outlasts a power cut, after a fault at each file
   operation of an earlier run.

@@ -4,7 +4,7 @@ import sim { Sim }
 import tasks
 import server/scenarios { check_all_or_nothing, power_loss, remove_file, run_command, write_file }
 import ./main
-import ./probes { interleaved, log_files, logged_batches }
+import ./probes { interleaved, log_files, logged_entries }
 
 // Each of ann's transactions adds 1, and each of bob's 100, so a total says how often each ran.
 // They take turns to have the peak, so it says whose piece was lost.
@@ -45,7 +45,7 @@ test "whatever fails, each commit is applied once, and none that was reported is
   with_tool(() => {
     printed = simulate(() => run_command(run_job + checkpoint).stdout)
     if not Sim.has_faults() {
-      expect (logged_batches("tally") < printed.count("phase: ")) == (checkpoint != "")
+      expect (logged_entries("tally") < printed.count("phase: ")) == (checkpoint != "")
     }
 
     if each(false, true) { power_loss() }
@@ -102,7 +102,7 @@ test "two runs of a job at once don't count anything twice, and a reader sees wh
     )
     expect runs.sum(ran => sum_after(ran.stdout, "phase: ")) == 6
     expect run_command("show db").stdout == records_after(3, 3)
-    expect logged_batches("tally") < runs.sum(ran => ran.stdout.count("phase: "))
+    expect logged_entries("tally") < runs.sum(ran => ran.stdout.count("phase: "))
 
     seen = sum_after(results[2].stdout, "whole = ")
     expect results[2].exit_code == 0 and results[2].stdout == records_after(seen % 100, seen / 100)
@@ -178,7 +178,7 @@ test "a fault in a split that conflicts caused loses nothing and repeats nothing
         expect printed.contains("split {split} (still busy: ")
       }
 
-      expect (logged_batches("rivals") < printed.count("phase: ")) == (checkpoint != "")
+      expect (logged_entries("rivals") < printed.count("phase: ")) == (checkpoint != "")
     }
 
     jobs = run_command("jobs db").stdout

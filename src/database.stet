@@ -10,8 +10,9 @@ import ./worst { Keep }
 const log_name = "commits"
 const records_per_checkpoint_batch = 4096
 
-// A log has one `created`, and then batches.
-type Entry = created(keep: Keep) | batch(Batch)
+// A log has one `created`, and then batches. A `printed` follows the batch of a job's final phase,
+// once its report has been printed.
+type Entry = created(keep: Keep) | batch(Batch) | printed(job: Text)
 
 Entry is Bytes { is_saved = true }
 
@@ -25,6 +26,10 @@ fn replay(edit replayed: Store?, record: [u8]) -> Bool {
     :batch(batch) => {
       edit store = replayed else return false
       store.apply(batch)
+    }
+    :printed(job) => {
+      edit store = replayed else return false
+      store.forget_report(job)
     }
   }
 
@@ -102,6 +107,7 @@ pub fn Database.commit(edit self, take batch: Batch) {
   claim before watermarks.Writer.set(_, _) { wal.BlockingLog.append returned _ }
   claim if succeeds { @store.has_records_of(old batch, old @store) }
   claim if succeeds { @store.has_progress_of(old batch, old @store) }
+  claim if succeeds { @store.has_reports_of(old batch, old @store) }
   claim @store.keep == old @store.keep
   claim if succeeds { wal.BlockingLog.append returned _ } else { identical(@store, old @store) }
 
@@ -109,6 +115,25 @@ pub fn Database.commit(edit self, take batch: Batch) {
   @log.append(bytes.encode(entry))
   if take entry is :batch(logged) { @store.apply(logged) }
   @watermark.set(@store.committed)
+}
+
+// Drops a report that has been printed. Only a job's final one costs a sync, since in the log any
+// other is replaced by the job's next batch.
+pub fn Database.forget_report(edit self, job: Str, is_final: Bool) {
+  claim if succeeds { @store.has_forgotten(job, old @store) }
+  claim if succeeds and is_final {
+    wal.BlockingLog.append(_, bytes.encode(Entry.printed(job))) returned _
+  }
+
+  if is_final { @log.append(bytes.encode(Entry.printed(job))) }
+  @store.forget_report(job)
+
+  // Any sooner, and the checkpoint would keep a copy of the report.
+  @checkpoint_if_due()
+}
+
+fn Database.checkpoint_if_due(edit self) {
+  claim identical(@store, old @store)
 
   @log.checkpoint_if_due(put => {
     put(bytes.encode(Entry.created(@store.keep)))

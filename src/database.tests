@@ -28,7 +28,11 @@ test "pieces are rejoined once, both live and from the log" {
 test "checkpoints keep the log small, and lose nothing" {
   var database = open("db", 3)
   database.set_checkpoint_size(100)
-  for _ in 0..300 { add_to_total(edit database, 1) }
+  for _ in 0..300 {
+    add_to_total(edit database, 1)
+    database.checkpoint_if_due()
+  }
+
   expect entries_in_log() < 10
   expect read("db") == database.store and database.store.record("total").number == 300
 }

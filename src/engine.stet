@@ -6,6 +6,7 @@ import ./database { Database }
 import ./phases { Phase }
 import ./planner { Planner, Policy }
 import ./records { Piece, Record, Update }
+import ./reports { Outcome }
 import ./scripts { KeyId, Script }
 import ./slots { Slot, Slots }
 import ./stores { Batch, Job, Store, latest }
@@ -15,9 +16,6 @@ import ./worst { Case }
 
 // The store has a job of this name, which came from another script.
 pub data NameTaken {}
-
-// A phase that has ended. It has a turn for each worker that had work left.
-pub data Outcome { phase: read Phase, workers: [Size], turns: List<Turn> }
 
 // Returns how many of each worker's transactions earlier runs have committed.
 fn resume(store: Store, script: Script) -> List<Size> {
@@ -79,7 +77,7 @@ fn Run.run_turns(edit self, workers: [Size], phase: Phase, store: Store) -> List
 }
 
 // Moves the workers past their turns, and returns what has to be logged for them.
-fn Run.end_turns(edit self, workers: [Size], ended: [Turn]) -> Batch {
+fn Run.end_turns(edit self, workers: [Size], ended: [Turn], take report: Text) -> Batch {
   proved require is_ascending(workers), workers.size == ended.size
   claim identical(@script, old @script)
   claim @committed.size == old @committed.size
@@ -92,6 +90,7 @@ fn Run.end_turns(edit self, workers: [Size], ended: [Turn]) -> Batch {
 
   // The batch has the new count of each worker that had a turn, and no other.
   claim result.jobs.size == 1 and result.jobs[0].0 == @script.job
+  claim result.jobs[0].1.report == old report
   claim every at, worker in @script.workers {
     if result.jobs[0].1.committed.get(worker.name) is some(count) {
       at < @committed.size and count == @committed[at]
@@ -116,7 +115,8 @@ fn Run.end_turns(edit self, workers: [Size], ended: [Turn]) -> Batch {
     }
   }
 
-  var job = Job { digest: @script.digest, total: @script.transaction_count() }, batch = Batch {}
+  var job = Job { digest: @script.digest, total: @script.transaction_count(), report }
+  var batch = Batch {}
   for at, turn in ended {
     worker = workers[at]
     @committed[worker] += turn.committed
@@ -164,9 +164,16 @@ fn Run.reload_splits(edit self, phase: Phase, store: Store) {
   for key, _ in phase.splits { @slots[key] = Slot.new(store.record(@script.keys[key])) }
 }
 
-// Gives each worker its turn, commits what they did, and rejoins the split records.
+// Gives each worker its turn, commits what they did with its report, and rejoins the split records.
 fn Run.run_phase(edit self, edit database: Database, workers: [Size], phase: Phase) -> List<Turn> {
   proved require is_ascending(workers), @agrees_with(database.store)
+
+  // The phase's report is stored, and doesn't take the place of one that's still to be printed.
+  proved require database.store.report(@script.job) is none
+  claim if succeeds {
+    last reports.phase_lines returned lines and database.store.report(@script.job) == lines
+  }
+
   claim identical(@script, old @script)
   claim if succeeds { @agrees_with(database.store) }
   claim if succeeds {
@@ -202,7 +209,8 @@ fn Run.run_phase(edit self, edit database: Database, workers: [Size], phase: Pha
   spec earlier = @committed
   spec store = database.store
   ended = @run_turns(workers, phase, database.store)
-  batch = @end_turns(workers, ended)
+  report = reports.phase_lines(@script, Outcome { phase, workers, turns: ended })
+  batch = @end_turns(workers, ended, report)
   prove every key, name in @script.keys {
     if phase.splits.has(key) {
       every bar: Case {
@@ -225,18 +233,26 @@ fn Run.run_phase(edit self, edit database: Database, workers: [Size], phase: Pha
   ended
 }
 
-// Runs what's left of the script, and passes each phase to `report` once it's durable.
+// Runs what's left of the script, and passes each phase's report to `print` once it's durable. It
+// begins with any report that an earlier run may not have printed.
 pub fn run<E>(
   edit database: Database,
   script: Script,
   take policy: Policy,
-  report: fn(Outcome) fails E,
+  print: fn(Str) fails E,
 ) {
   // It returns only once the store has all of each worker's transactions.
   claim if succeeds {
     every worker in script.workers {
       database.store.progress(script.job, worker.name) >= worker.transactions.size
     }
+  }
+
+  // It leaves no report in the store, and the log is told of the last one that it drops.
+  claim if succeeds { database.store.report(script.job) is none }
+  claim if succeeds {
+    Database.forget_report never called
+      or (last Database.forget_report(_, _, is_final) returned _ and is_final)
   }
 
   // Whoever waits in a split phase gets a joined phase next.
@@ -253,20 +269,25 @@ pub fn run<E>(
   }
 
   var workers = List.filled_by(script.workers.size, worker => Size(worker))
+  workers.retain(worker => running.is_unfinished(worker))
+  if database.store.report(script.job) is some(report) {
+    print(reports.earlier_phase_lines(report))
+    database.forget_report(script.job, is_final: workers.is_empty())
+  }
+
   var plan = Planner.new(policy)
-  loop {
+  while not workers.is_empty() {
     invariant is_ascending(workers) and running.agrees_with(database.store)
     invariant identical(running.script, script)
+    invariant database.store.report(script.job) is none
     invariant every at, worker in script.workers {
       workers.has(at) or running.committed[at] >= worker.transactions.size
     }
 
+    ended = running.run_phase(edit database, workers, plan.phase)
     workers.retain(worker => running.is_unfinished(worker))
-    if workers.is_empty() { return }
-
-    phase = plan.phase
-    outcome = Outcome { phase, workers, turns: running.run_phase(edit database, workers, phase) }
-    report(outcome)
-    plan.advance(outcome.turns)
+    print(database.store.report(script.job) else panic("a phase is committed with its report"))
+    database.forget_report(script.job, is_final: workers.is_empty())
+    plan.advance(ended)
   }
 }

@@ -5,11 +5,11 @@ with Fs, Disk, FileInfo, FileControl = FakeDisk.new()
 data Stopped {}
 
 // Returns the numbers that the script's `get`s saw.
-fn run_script(edit db: Database, text: Str, length: phases.Length) -> List<i128?> {
-  var seen = List<i128?>()
-  run(edit db, scripts.parse(text), Policy { length }, outcome => {
-    for turn in outcome.turns {
-      seen.append(turn.readings.map(reading => reading.record.number))
+fn run_script(edit db: Database, text: Str, length: phases.Length) -> List<Int?> {
+  var seen = List<Int?>()
+  run(edit db, scripts.parse(text), Policy { length }, report => {
+    for line in report.lines() {
+      if line.cut_text(" = ").1 is some(number) { seen.push(number.to_int()) }
     }
   })
 

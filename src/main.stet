@@ -82,18 +82,29 @@ fn policy_for(script: Script, options: RunOptions) -> Policy {
   }
 }
 
+// Says that the text is the job's report, and is marked if it comes from an earlier run.
+spec fn is_stored_report(text: Str, script: Script) -> Bool {
+  last Store.report(_, script.job) returned some(report)
+    and text == if Database.commit called { report } else { reports.earlier_phase_lines(report) }
+}
+
 fn run(folder: Path, script: Script, options: RunOptions) {
-  // Each phase that's reported has had a commit of its own, which succeeded.
-  claim before reports.phase_lines(_, _) {
-    last Database.commit returned _
-      and Database.commit.calls.size == reports.phase_lines.calls.size + 1
+  // All that's printed before the job is complete is its report, as the store has it.
+  claim before print(text) { engine.run returned _ or is_stored_report(text, script) }
+
+  // A report stays in the store until it has been printed.
+  claim before Database.forget_report(_, job, _) {
+    job == script.job and last print(text) returned _ and is_stored_report(text, script)
   }
 
   // A run that succeeds has finished its job, and printed a report of every phase that it
   // committed.
   claim if succeeds { engine.run returned _ }
   claim if succeeds { reports.phase_lines.calls.size == Database.commit.calls.size }
-  claim after reports.phase_lines(_, _) returned lines { print(lines) called }
+  claim if succeeds {
+    after reports.phase_lines(_, _) returned lines { print(lines) called }
+  }
+
   claim if succeeds { io.write_stdout never failed }
 
   policy = policy_for(script, options)
@@ -107,11 +118,8 @@ fn run(folder: Path, script: Script, options: RunOptions) {
   }
 
   db.set_checkpoint_size(options.checkpoint)
-  var committed = 0
-  engine.run(edit db, script, policy, outcome => {
-    committed += outcome.turns.sum(turn => turn.committed)
-    print(reports.phase_lines(script, outcome))
-  }) catch e {
+  earlier = db.store.committed
+  engine.run(edit db, script, policy, report => print(report)) catch e {
     fail match e {
       engine.NameTaken(_) => Failure.refused("job {script.job} was begun by a different script")
       error.Error(problem) => store_failure(problem)
@@ -119,6 +127,7 @@ fn run(folder: Path, script: Script, options: RunOptions) {
     }
   }
 
+  committed = db.store.committed - earlier
   (take db).close()
   print(reports.completion_line(script, committed))
 }

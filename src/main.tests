@@ -1,9 +1,10 @@
 // These tests run the real main on a simulated machine.
+import codec
 import server/scenarios {
   CommandResult, power_loss, read_file_bytes, remove_file, run_command, start_command, write_file,
 }
 import ./model { Observed, Submission }
-import ./probes { interleaved, log_files, logged_batches, read_log }
+import ./probes { interleaved, log_files, logged_entries, read_log }
 import ./records
 
 const monday = """
@@ -135,16 +136,18 @@ const five_jobs = ["first", "second", "third", "fourth", "fifth"]
 // Each job commits one transaction, in one phase.
 fn run_five_jobs(options: Str = "") {
   for job in five_jobs {
-    write_file(job, "job {job}\nann: add k 1")
+    write_file(job, "job {job}\nannabelle: add k 1")
     expect run_command("run db {job} {options}").exit_code == 0
   }
 }
 
+// A log that has certain lengths is compacted into its other file when it's opened. A cut would
+// then be refused with no help from the watermark, so the five jobs' scripts have to avoid those
+// lengths.
 fn cut_log_in_third_job() {
-  for path in log_files {
-    log = read_log(path)
-    if log.find_bytes(five_jobs[2]) is some(at) { write_file(path, log[..at]) }
-  }
+  log = read_log(log_files[0])
+  at = log.find_bytes(five_jobs[2]) else panic("the log hasn't been compacted")
+  write_file(log_files[0], log[..at])
 }
 
 fn store_files() -> List<List<u8>?> {
@@ -321,6 +324,76 @@ test "a report that was lost is printed first by the job's next run" with scenar
   })
 }
 
+test "a job's final report outlasts compaction and other jobs, and only that job prints it"
+    with scenarios {
+  with_tool(() => {
+    for _ in 0..2 { lose_output("run db monday --checkpoint 0") }
+    write_file("tuesday", "job tuesday\nbob: add bob.matches 1; get bob.matches")
+    lose_output("run db tuesday")
+    write_file("long", "job long\n" + "bob: add bob.matches 1\n".repeat(30))
+    expect not run_command("run db long --phase 1 --checkpoint 0").stdout.contains("earlier\n  ")
+    expect logged_entries("long") < 30
+    power_loss()
+
+    write_file("edited", monday + "\nann: add eu.matches 1")
+    expect run_command("run db edited") == failure(1, "job monday was begun by a different script")
+    expect run_command("run db tuesday").stdout == """
+      joined phase: 1 committed earlier
+        bob, line 2: bob.matches = 2
+      job tuesday is complete: 0 committed now, 1 earlier
+
+      """
+    expect run_command("run db monday").stdout == """
+      joined phase: 3 committed earlier
+        bob, line 4: bob.matches = 1
+      job monday is complete: 0 committed now, 3 earlier
+
+      """
+    expect run_command("show db bob.matches").stdout == "bob.matches = 32\n"
+  })
+}
+
+test "a split is reported after a failure even if its phase committed nothing" with scenarios {
+  with_tool(() => {
+    write_file("idle", "job idle\nann: get k")
+    lose_output("run db idle --split max:k")
+    expect run_command("run db idle").stdout
+      .starts_with("split phase: 0 committed earlier\n  split k for max (asked for), ")
+  })
+}
+
+test "a compacted log keeps no report that has been printed" with scenarios {
+  with_tool(() => {
+    write_file("reads", "job reads\n" + "ann: get k\n".repeat(100))
+    command = "run db reads --checkpoint 0 --phase {each(50, 100)}"
+    if each(false, true) { lose_output(command) }
+    expect run_command(command).stdout.count("k = none") == 100
+    for path in log_files { expect not read_log(path).contains("k = none") }
+  })
+}
+
+// This is the example's first split phase, with --phase 1, from before reports were logged.
+const old_log = """
+  0a323138343231333439362031200a0a3230333138303032323320313520c15645fb4a0a0a3239333236313233313620
+  333620c1f8c583df30b6927af462624a65752e6d617463686573c1e6e701624a65752e6d617463686573c1e6e7016262
+  4765752e7065616b82766b1aad185f81fea460624765752e736c6f7782766b1aade081fea4a20209bf6ae1185f476d61
+  7463682d321857476d617463682d316162466d6f6e64617983b66d2d96f9ac6643616e6e0143626f6201436361740004
+  5820a8cc9fb2d010d998944cc330a99aa5ab65b53d5bc2bed9d0c60750153ebca5110a0a32303735303533343332203d
+  3232370a
+  """
+
+test "a job in a store from before reports were logged can be resumed" with scenarios {
+  with_tool(() => {
+    write_file("example", example + "\n")
+    write_file(log_files[0], codec.from_hex(old_log.replace("\n", "")) else panic("it's hex"))
+    write_file(log_files[1], "\n{"-".repeat(62)}\n")
+    ran = run_command("run db example").stdout
+    expect ran.starts_with("joined phase: 2 committed\n")
+    expect ran.ends_with("job monday is complete: 2 committed now, 2 earlier\n")
+    expect run_command("show db eu.matches").stdout == "eu.matches = 3\n"
+  })
+}
+
 test "a reader of a split record waits, and then sees every piece" with scenarios {
   with_tool(() => {
     write_file("reader", monday + "\ncat: get eu.matches; get eu.slow")
@@ -491,12 +564,12 @@ test "a record that's found is reported in every phase that splits it" with scen
 
 test "the log is compacted once it has grown by --checkpoint, and not before" with scenarios {
   script = "job long\n" + "ann: add k 1\n".repeat(30)
-  (option, batches) =
-    each(("--checkpoint 1", (1, 3)), ("--checkpoint 1000", (4, 15)), ("", (30, 30)))
+  (option, entries) =
+    each(("--checkpoint 1", (1, 3)), ("--checkpoint 1000", (4, 15)), ("", (31, 31)))
   with_tool(() => {
     write_file("long", script)
     expect run_command("run db long --phase 1 {option}").exit_code == 0
-    expect batches.0 <= logged_batches("long") <= batches.1
+    expect entries.0 <= logged_entries("long") <= entries.1
     expect run_command("show db").stdout == "k = 30\n"
   })
 }

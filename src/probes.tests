@@ -11,9 +11,9 @@ pub const log_files = ["db/commits.0", "db/commits.1"]
 
 pub fn read_log(path: Str) -> List<u8> { read_file_bytes(path) else panic("a log has two files") }
 
-// Counts the batches in the store `db` that name this job. Until the log is compacted, there's one
-// for each phase.
-pub fn logged_batches(job: Str) -> Int {
+// Counts the entries in the store `db` that name this job. Until the log is compacted, there's one
+// for each phase, and one more once the job is complete.
+pub fn logged_entries(job: Str) -> Int {
   var count = 0
   for path in log_files {
     log = read_log(path)

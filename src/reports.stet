@@ -1,10 +1,12 @@
 // The text that the commands print.
-import ./engine { Outcome }
-import ./phases { Reason, Split }
+import ./phases { Phase, Reason, Split }
 import ./records { Record }
 import ./scripts { Script }
 import ./stores { Store }
-import ./turns { Usage }
+import ./turns { Turn, Usage }
+
+// A phase that has ended. It has a turn for each worker that had work left.
+pub data Outcome { phase: read Phase, workers: [Size], turns: [Turn] }
 
 pub fn record_line(key: Str, record: Record) -> Text {
   var parts = List<Text>()
@@ -70,6 +72,12 @@ pub fn phase_lines(script: Script, outcome: Outcome) -> Text {
   }
 
   text
+}
+
+// Marks the lines of a phase that an earlier run committed.
+pub fn earlier_phase_lines(lines: Str) -> Text {
+  (first, some(rest)) = lines.cut('\n') else panic("a report has a first line")
+  "{first} earlier\n{rest}"
 }
 
 pub fn completion_line(script: Script, committed_now: Int) -> Text {

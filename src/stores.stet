@@ -6,13 +6,19 @@ import ./views { view_of }
 import ./worst { Case, Keep }
 
 // How far a script has got. `committed` counts each worker's transactions, from its first.
-pub data Job { digest: [u8; 32], total: Size, committed: Map<Text, Size> = Map() }
+pub data Job {
+  digest: [u8; 32],
+  total: Size,
+  committed: Map<Text, Size> = Map(),
+  report: Text? = none,  // This is the report of its last phase, until that has been printed.
+}
 
 pub fn Job.committed_count(self) -> Int { @committed.values().sum() }
 
-// Takes the counts that `progress` has, and returns how many transactions that adds.
+// Takes the counts and the report that `progress` has, and returns how many transactions that adds.
 fn Job.advance(edit self, progress: Job) -> Int {
   claim result == @committed.values().sum() - (old @committed).values().sum()
+  claim @report == progress.report
   claim every worker: Text {
     @committed.get(worker) == (progress.committed.get(worker) else (old @committed).get(worker))
   }
@@ -23,11 +29,12 @@ fn Job.advance(edit self, progress: Job) -> Int {
     @committed[worker] = count
   }
 
+  @report = progress.report
   added
 }
 
-// What one phase committed. The jobs' counts travel with the changes, so that a crash can't
-// separate them.
+// What one phase committed. The jobs' counts and reports travel with the changes, so that a crash
+// can't separate them.
 pub data Batch {
   jobs: List<(Text, Job)> = [],        // Each lists only the workers that had a turn.
   records: List<(Text, Record)> = [],  // These are the new values of records that weren't split.
@@ -47,6 +54,23 @@ pub type Store {
 pub fn Store.new(keep: Keep) -> Store { Store { keep } }
 
 pub fn Store.record(self, key: Str) -> Record { @records.get(key) else Record {} }
+
+// Returns the report of the job's last phase, if it may not have been printed.
+pub fn Store.report(self, job: Str) -> Str? { try (try @jobs.get(job)).report }
+
+// Says that the job has no report, and that no other report, record or count has changed.
+pub spec fn Store.has_forgotten(self, job: Str, earlier: Store) -> Bool {
+  identical(@records, earlier.records) and every name: Text {
+    @report(name) == (if name == job { none } else { earlier.report(name) })
+      and every worker: Text { @progress(name, worker) == earlier.progress(name, worker) }
+  }
+}
+
+pub fn Store.forget_report(edit self, job: Str) {
+  claim @has_forgotten(job, old self)
+
+  if edit @jobs.get(job) is some(found) { found.report = none }
+}
 
 // Returns the last value that the batch gives a key, before its pieces.
 pub spec fn latest(records: [(Text, Record)], key: Str, earlier: Record) -> Record {
@@ -87,10 +111,23 @@ pub spec fn Store.has_progress_of(self, batch: Batch, earlier: Store) -> Bool {
   }
 }
 
+pub spec fn latest_report(jobs: [(Text, Job)], job: Str, earlier: Str?) -> Str? {
+  (name, last) = jobs.last() else return earlier
+  if name == job { try last.report } else { latest_report(jobs[..jobs.size - 1], job, earlier) }
+}
+
+// Says that each job has the batch's report for it, or else its earlier one.
+pub spec fn Store.has_reports_of(self, batch: Batch, earlier: Store) -> Bool {
+  every job: Text {
+    @report(job) == latest_report(batch.jobs, job, earlier.report(job))
+  }
+}
+
 pub fn Store.apply(edit self, take batch: Batch) {
   claim @keep == old @keep
   claim @has_records_of(old batch, old self)
   claim @has_progress_of(old batch, old self)
+  claim @has_reports_of(old batch, old self)
 
   Batch { jobs, records, pieces } = take batch
   for at, (key, record) in take records {
@@ -121,7 +158,16 @@ pub fn Store.apply(edit self, take batch: Batch) {
       }
     }
 
-    edit job = @jobs.get_or_insert(name, Job { digest: progress.digest, total: progress.total })
+    invariant every other: Text {
+      @report(other) == latest_report(jobs[..at], other, (old self).report(other))
+    }
+
+    edit job = @jobs.get_or_insert(name, Job {
+      digest: progress.digest,
+      total: progress.total,
+      report: none,
+    })
+
     @committed += job.advance(progress)
   }
 }

@@ -90,28 +90,39 @@ def test_nothing_is_split_without_sampling():
     assert check_store("unsampled") == len(WRITERS) * MATCHES_PER_WRITER + READS
 
 
-def logged_batches(store):
-    """Counts the batches that name the job. Until the log is compacted, each phase has one."""
+def logged_entries(store):
+    """Counts the entries that name the job. Until the log is compacted, each phase has one."""
     return sum(pathlib.Path(store, name).read_bytes().count(b"load") for name in ["commits.0", "commits.1"])
 
 
 def test_kills_lose_and_repeat_nothing():
     command = ["run", "killed", "script", "--phase", "2000", "--checkpoint", "1"]
     command += ["--split", "add:all", "--split", "max:eu.peak"]
-    stored = phases = 0
+    stored, outputs = 0, []
     for _ in range(8):
         with subprocess.Popen([PROGRAM, *command], stdout=subprocess.PIPE, text=True) as process:
-            printed = process.stdout.readline()
+            # Killing it during a repeated report would never let the job get any further.
+            printed = ""
+            for line in process.stdout:
+                printed += line
+                if line.endswith(" committed\n"):
+                    break
             time.sleep(rng.uniform(0, 0.03))
             process.kill()
             printed += process.stdout.read()
-        reported = stored + sum(map(int, re.findall(r"phase: (\d+) committed", printed)))
-        phases += printed.count("phase: ")
+        reported = stored + sum(map(int, re.findall(r"phase: (\d+) committed\n", printed)))
+        outputs.append(printed)
         stored = check_store("killed")
         assert stored >= reported, "a reported commit was lost"
-    phases += output_of(*command).count("phase: ")
-    assert 0 < logged_batches("killed") < phases, "the log was never compacted"
+    outputs.append(output_of(*command))
+    phases = sum(printed.count(" committed\n") for printed in outputs)
+    assert 0 < logged_entries("killed") < phases, "the log was never compacted"
     assert check_store("killed") == len(WRITERS) * MATCHES_PER_WRITER + READS
+
+    # A reading that was repeated with another value would count twice.
+    readings = {line for printed in outputs for line in re.findall(r"^  reader, .* = .*\n", printed, re.M)}
+    assert len(readings) == 3 * READS, "a reading was lost or changed"
+    assert output_of(*command).count("\n") == 1, "a finished job printed a report"
 
 
 write_script()

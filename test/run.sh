@@ -34,6 +34,13 @@ expect_exit 3 "$PROGRAM" show cut
 expect_text err "the log is damaged"
 expect_exit 3 "$PROGRAM" run cut script
 
+# A report that a full disk refused is printed by the next run.
+printf 'job full\nann: get matches\n' > script
+expect_exit 4 sh -c '"$PROGRAM" run db script > /dev/full'
+expect_exit 0 "$PROGRAM" run db script
+expect_text out "joined phase: 1 committed earlier"
+expect_text out "ann, line 2: matches = 3"
+
 expect_exit 2 "$PROGRAM" show missing
 expect_text err "there's no store"
 
