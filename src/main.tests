@@ -549,6 +549,30 @@ test "with no options, one transaction in 8 is sampled, and 8 conflicts split a 
     == Policy { length: 10_000, sample_interval: 8, threshold: 8 }
 }
 
+test "a job of 10,000 transactions has short phases, unless it has --phase or no sampling"
+    with scenarios {
+  (options, phases) = each(
+    ("", [1126, 999] + List.filled(13, 563) + [556]),
+    ("--phase 10000", [10_000]),
+    ("--sample 0", [10_000]),
+  )
+
+  with_tool(() => {
+    write_file("ten", "job ten\n" + "a: add x 1\n".repeat(9001) + "b: add y 1\n".repeat(999))
+    expect run_command("run db ten {options}").stdout
+      == phases.map(count => "joined phase: {count} committed\n").join("")
+        + "job ten is complete: 10000 committed now, 0 earlier\n"
+  })
+}
+
+test "a job of 9,999 transactions has one phase" with scenarios {
+  with_tool(() => {
+    write_file("under", "job under\n" + "a: add x 1\n".repeat(9999))
+    expect run_command("run db under").stdout
+      == "joined phase: 9999 committed\njob under is complete: 9999 committed now, 0 earlier\n"
+  })
+}
+
 test "a record that's found is reported in every phase that splits it" with scenarios {
   with_tool(() => {
     write_file("busy", "job busy\n" + "ann: max k 1\nbob: max k 2\ncat: max k 3\n".repeat(40))

@@ -85,6 +85,14 @@ def test_contested_records_are_split():
         assert ("all", "add") in splits, "the most contested record wasn't split"
 
 
+def test_a_job_of_many_short_workers_is_split():
+    pathlib.Path("crowd").write_text("job crowd\n" + "".join(f"w{n % 1000}: add hot 1\n" for n in range(400_000)))
+    printed = output_of("run", "crowded", "crowd")
+    assert output_of("show", "crowded") == "hot = 400000\n"
+    if len(os.sched_getaffinity(0)) > 1:
+        assert "  split hot for add (contested: " in printed, "the only record wasn't split"
+
+
 def test_nothing_is_split_without_sampling():
     assert "split" not in output_of("run", "unsampled", "script", "--sample", "0", "--threshold", "1")
     assert check_store("unsampled") == len(WRITERS) * MATCHES_PER_WRITER + READS
@@ -127,5 +135,6 @@ def test_kills_lose_and_repeat_nothing():
 
 write_script()
 test_contested_records_are_split()
+test_a_job_of_many_short_workers_is_split()
 test_nothing_is_split_without_sampling()
 test_kills_lose_and_repeat_nothing()
