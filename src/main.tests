@@ -573,6 +573,39 @@ test "a job of 9,999 transactions has one phase" with scenarios {
   })
 }
 
+type Crowd = Int where 1 <= it <= 300
+type Lead = Int where 0 <= it <= 9000
+type Done = Int where 0 <= it <= 40
+
+// The first worker has `lead` more transactions left than its share, and each has `done` behind it.
+test "however a job is shared out, what's left takes sixteen phases or so if it's 10,000 or more" (
+  crowd: Crowd,
+  lead: Lead,
+  done: Done,
+) with scenarios {
+  set_time_limit(120s)
+  total = each(9999, 10_000)
+  var left = List.filled(crowd, (total - lead) / crowd)
+  left[0] += total - left.sum()
+  length = if total < 10_000 { 10_000 } else { (left[0] + 15) / 16 }
+  var script = "job j\n", expected = List<Text>()
+  for worker, count in left {
+    script.add("w{worker}: add k{worker} 1\n".repeat(done + count))
+  }
+
+  for start in 0..left[0] by length {
+    expected.push("joined phase: {left.sum(count => (count - start).clamp(0, length))} committed")
+  }
+
+  with_tool(() => {
+    write_file("script", script)
+    if done > 0 { lose_output("run db script --phase {done}") }
+    printed = run_command("run db script").stdout
+    expect printed.lines().filter(line => line.ends_with(" committed")).join("\n")
+      == expected.join("\n")
+  })
+}
+
 test "a record that's found is reported in every phase that splits it" with scenarios {
   with_tool(() => {
     write_file("busy", "job busy\n" + "ann: max k 1\nbob: max k 2\ncat: max k 3\n".repeat(40))
