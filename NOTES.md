@@ -1,10 +1,7 @@
 # Notes
 
 ## Open questions about the spec
-- **Should a short job be split?** Conflicts only take effect in the next phase, and each run starts
-  afresh. So unless `--split` asks, nothing is split or reported as contested in a job whose workers
-  each have no more than `--phase` transactions, even with 1,000 workers on one record. The alternative
-  is a short first phase, or a store that remembers its splits.
+None.
 
 ## Rules that must always hold
 1. A rejoined record is exactly what applying each committed operation once would have made it.
@@ -45,6 +42,8 @@
 - Phases are measured in transactions, not time. In a split phase, each worker runs up to `--phase`.
   If another is due, the joined phase between them runs what the longest turn fell short of that, and
   at least a sixteenth of it. With nothing to split, all phases are joined and of full length.
+- The default `--phase` is worked out once, from what's left as a run begins, so a resumed run can have
+  another. It applies with `--split` too.
 - A report counts as printed once it's written to standard output. The store is only told so for a
   job's final report, so after any failure the next run may repeat one that was printed in full.
 - If the store can't record that the final report was printed, the run exits with 3, without saying that

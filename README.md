@@ -34,13 +34,25 @@ Given real contention, it finds the records itself. The numbers vary from run to
     $ awk 'BEGIN { print "job busy"; for (i = 0; i < 200000; i++)
         print "w" i % 4 ": add match-" i " " i % 90 "; add us.matches 1" }' > tmp/busy.txt
     $ tmp/main run data tmp/busy.txt
-    joined phase: 40000 committed
-    split phase: 40000 committed
-      split us.matches for add (contested: 972 of 972 sampled conflicts were on add), rejoined 40000 updates in 4 pieces
-    joined phase: 2500 committed
-    split phase: 40000 committed
-      split us.matches for add (still busy: 4 workers made 40000 updates), rejoined 40000 updates in 4 pieces
+    joined phase: 12500 committed
+    split phase: 12500 committed
+      split us.matches for add (contested: 114 of 114 sampled conflicts were on add), rejoined 12500 updates in 4 pieces
+    joined phase: 784 committed
+    split phase: 12500 committed
+      split us.matches for add (still busy: 4 workers made 12500 updates), rejoined 12500 updates in 4 pieces
     ...
+
+Conflicts only take effect in the next phase. In a phase, a worker runs up to `--phase` transactions. By
+default that's 10,000. But if sampling is on and a run begins with at least 10,000 transactions left in
+all, it's a sixteenth of the most that any one worker has left, rounded up, and at most 10,000.
+
+So these jobs are still too short to be split, unless `--split` asks:
+
+- One with fewer than 10,000 transactions left, if it has no `--phase`.
+- One in which no worker has more than one transaction left, or more than a `--phase` that's given.
+
+A few workers with little more than 10,000 between them may also go unsplit, since their turns are too
+short to reach `--threshold`.
 
 | Command | What it does |
 |-|-|
@@ -114,6 +126,10 @@ running the workers on several cores gives each one's own result, in order.
   phase that it ran, are only tested.
 - The workers' policy has the `--phase`, `--sample` and `--threshold` that were given. Their effects
   are only tested.
+- The length that's chosen for phases is the `--phase` that was given, or else at most 10,000. With
+  sampling and 10,000 transactions left, that default is less than the longest worker has left, unless
+  none has more than one. That it's a sixteenth, counting what's left, and that the phases then have
+  that length, are only tested.
 
 ## What's checked at run time
 
@@ -147,4 +163,5 @@ On four cores, two million transactions that each update three hot records take 
 2.6 s with `--sample 0`, which turns detection off. Loading the script is 1.6 s of each. The store
 and the script are held in memory, which came to 590 MB for that run. Inserting a case takes time in
 proportion to `--keep`, which starts to show beyond some thousands. A run reads the store's log twice
-before it starts, which takes 0.7 s for two million records.
+before it starts, which takes 0.7 s for two million records. Reports go through the log, so a job that
+prints 150 MB of readings takes 1.7 s, of which about 0.5 s is for logging them.

@@ -37,6 +37,10 @@ fn Run.is_unfinished(self, worker: Size) -> Bool {
   @committed[worker] < @script.workers[worker].transactions.size
 }
 
+fn Run.left(self, worker: Size) -> Size {
+  @script.workers[worker].transactions.size - @committed[worker]
+}
+
 fn Run.run_turns(edit self, workers: [Size], phase: Phase, store: Store) -> List<Turn> {
   claim identical(@script, old @script) and @committed == old @committed
   claim result.size == workers.size
@@ -275,7 +279,7 @@ pub fn run<E>(
     database.forget_report(script.job, is_final: workers.is_empty())
   }
 
-  var plan = Planner.new(policy)
+  var plan = Planner.new(policy, workers.map(worker => running.left(worker)))
   while not workers.is_empty() {
     invariant is_ascending(workers) and running.agrees_with(database.store)
     invariant identical(running.script, script)

@@ -23,7 +23,10 @@ type Command =
 
 data RunOptions {
   keep: Keep?,  // how many worst cases the lists of a new store keep, if not 10
-  phase: phases.Length = 10_000,  // the most transactions that a worker runs in a phase
+  // the most transactions that a worker runs in a phase. By default it's 10000, or if sampling is
+  // on and at least 10000 are left in all, a sixteenth of the most that one worker has left,
+  // rounded up, and at most 10000
+  phase: phases.Length?,
   sample: Size = 8,  // look for conflicts in one of every N transactions, or in none if N is 0
   threshold: Threshold = 8,  // split a record after this many sampled conflicts in a phase
   split: List<Pin>,  // split a record whether or not it's contested, as in add:KEY

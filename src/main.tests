@@ -545,8 +545,8 @@ test "two transactions can't reach a threshold of three, however often they use 
 }
 
 test "with no options, one transaction in 8 is sampled, and 8 conflicts split a record" {
-  expect policy_for(scripts.parse(monday), RunOptions { keep: none, split: [] })
-    == Policy { length: 10_000, sample_interval: 8, threshold: 8 }
+  expect policy_for(scripts.parse(monday), RunOptions { keep: none, phase: none, split: [] })
+    == Policy { length: none, sample_interval: 8, threshold: 8 }
 }
 
 test "a job of 10,000 transactions has short phases, unless it has --phase or no sampling"

@@ -11,13 +11,38 @@ const split_to_joined_ratio = 16
 // worker.
 const updates_worth_a_wait = 16
 
+const longest_default_length = 10_000
+
+// Conflicts only take effect in the next phase. So by default, a run that samples them and has this
+// many transactions left gives its longest worker this many turns.
+const transactions_worth_splitting = 10_000
+const default_turns = 16
+
 pub type Threshold = Int where it >= 1
 
 pub data Policy {
-  length: Length,
+  length: Length?,  // If there's none, it depends on how much of the job is left.
   sample_interval: Size = 0,
   threshold: Threshold = 1,  // It takes this many sampled conflicts in a phase to split a record.
   pinned: Map<KeyId, Kind> = Map(),  // These are split in every split phase.
+}
+
+// `left` has the number of transactions that each worker has left as the run begins.
+fn Policy.full_length(self, left: [Size]) -> Length {
+  claim if @length is some(given) { result == given } else { result <= 10_000 }
+
+  // A large job doesn't end with its first phase, unless no worker has a second transaction.
+  claim if @length is none and @sample_interval > 0 and left.sum() >= 10_000 {
+    left.all(count => count <= 1) or left.any(count => count > result)
+  }
+
+  if @length is some(given) { return given }
+  if @sample_interval == 0 or left.sum() < transactions_worth_splitting {
+    return longest_default_length
+  }
+
+  most = left.max() else panic("some worker has those transactions")
+  min(most.ceil_div(default_turns), longest_default_length)
 }
 
 fn Policy.phase(self, length: Length, take splits: Map<KeyId, Split> = Map()) -> Phase {
@@ -49,14 +74,16 @@ fn joined_length(full_length: Length, longest_turn: Size) -> Length {
 
 pub type Planner {
   policy: Policy,
+  full_length: Length,
   pub readonly phase: Phase,
   upcoming: Map<KeyId, Split>,  // This is what the next split phase will split.
 }
 
-pub fn Planner.new(take policy: Policy) -> Planner {
+pub fn Planner.new(take policy: Policy, left: [Size]) -> Planner {
   var upcoming = Map<KeyId, Split>()
   for key, kind in policy.pinned { upcoming[key] = Split { kind, reason: :asked_for } }
-  Planner { phase: policy.phase(policy.length, upcoming), policy, upcoming }
+  full_length = policy.full_length(left)
+  Planner { phase: policy.phase(full_length, upcoming), policy, full_length, upcoming }
 }
 
 fn Planner.review_splits(edit self, ended: [Turn]) {
@@ -92,11 +119,11 @@ pub fn Planner.advance(edit self, ended: [Turn]) {
   @review_splits(ended)
   @review_conflicts(ended)
   @phase = if @upcoming.is_empty() {
-    @policy.phase(@policy.length)
+    @policy.phase(@full_length)
   } else if @phase.is_joined() {
-    @policy.phase(@policy.length, @upcoming)
+    @policy.phase(@full_length, @upcoming)
   } else {
     longest_turn = ended.map(turn => turn.committed).max() else 0
-    @policy.phase(joined_length(@policy.length, longest_turn))
+    @policy.phase(joined_length(@full_length, longest_turn))
   }
 }

@@ -1,7 +1,7 @@
 import ./turns { Conflict, Share, Wait }
 
 test "with nothing to split, every phase is joined" {
-  var planner = Planner.new(Policy { length: 160 })
+  var planner = Planner.new(Policy { length: 160 }, [])
   for _ in 0..3 {
     expect planner.phase == Phase { length: 160 }
     planner.advance([Turn { committed: 160 }])
@@ -9,7 +9,7 @@ test "with nothing to split, every phase is joined" {
 }
 
 test "phases alternate, and the joined one is short unless every worker waited early" {
-  var planner = Planner.new(Policy { length: 160, pinned: Map.of_pairs([(4, Kind.max)]) })
+  var planner = Planner.new(Policy { length: 160, pinned: Map.of_pairs([(4, Kind.max)]) }, [])
   for (longest_turn, joined) in [(160, 10), (0, 160), (100, 60)] {
     expect planner.phase.length == 160 and planner.phase.splits[4].kind is :max
     planner.advance([Turn {}, Turn { committed: longest_turn }])
@@ -30,7 +30,7 @@ fn waiting(key: KeyId) -> Turn { Turn { wait: Wait { line: 2, key } } }
 
 // Returns a planner whose first phase had these turns.
 fn after_first_phase(ended: [Turn]) -> Planner {
-  var planner = Planner.new(Policy { length: 160, threshold: 4 })
+  var planner = Planner.new(Policy { length: 160, threshold: 4 }, [])
   planner.advance(ended)
   planner
 }
@@ -85,8 +85,35 @@ test "a record can be split for another kind once its workers have moved on" {
 }
 
 test "conflicts don't change the kind that was asked for" {
-  var planner = Planner.new(Policy { length: 160, pinned: Map.of_pairs([(0, Kind.add)]) })
+  var planner = Planner.new(Policy { length: 160, pinned: Map.of_pairs([(0, Kind.add)]) }, [])
   planner.advance([waiting(0)])
   planner.advance([conflicting(0, :max, 50)])
   expect planner.phase.splits[0] == Split { kind: :add, reason: :asked_for }
+}
+
+test "by default, a phase is a sixteenth of the longest worker's rest, rounded up, up to 10,000" {
+  (left, length) = each(
+    (List<Size>.filled(1000, 400), 25),
+    (List<Size>.filled(10_000, 1), 1),
+    ([1, 159_984], 9999),
+    ([159_985, 1], 10_000),
+    ([2_000_000], 10_000),
+    ([5000, 4999], 10_000),
+    ([], 10_000),
+  )
+
+  var planner = Planner.new(Policy { length: none, sample_interval: 8 }, left)
+  for _ in 0..2 {
+    expect planner.phase.length == length
+    planner.advance([])
+  }
+}
+
+test "a length that's given is obeyed, and without sampling the default is 10,000" (
+  given: Length,
+  sample_interval: Size,
+) {
+  left = List<Size>.filled(1000, 400)
+  expect Planner.new(Policy { length: given, sample_interval }, left).phase.length == given
+  expect Planner.new(Policy { length: none }, left).phase.length == 10_000
 }

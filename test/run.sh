@@ -46,3 +46,5 @@ expect_text err "there's no store"
 
 expect_exit 0 "$PROGRAM" --help
 expect_text out usage
+expect_exit 0 "$PROGRAM" run --help
+expect_text out "a sixteenth of the most that one worker has left"
