@@ -3,6 +3,7 @@ import server/scenarios {
   CommandResult, power_loss, run_command, set_disk_fault, start_command, wait, write_file,
 }
 import ./main
+import ./probes { log_files, read_log }
 
 // With one worker, each reading has one right answer. `own` is read in split and joined phases, and
 // `hot` only in joined ones.
@@ -145,5 +146,21 @@ test "however often a job is interrupted, each report is printed, and a repeat s
 
       user.check_store()
     }
+  })
+}
+
+test "wherever each job is killed, the reports that were printed don't pile up" with scenarios {
+  set_time_limit(120s)
+  call = each(1..=6)
+  command = "run db reads --checkpoint 2000"
+  scenarios.run(main.main, autostart: false, () => {
+    for job in 0..20 {
+      write_file("reads", "job reads{job}\n" + "ann: get k\n".repeat(40))
+      _ = kill_at_sync(command, call)
+      expect run_command(command).exit_code == 0
+    }
+
+    // Each report has over 1,000 bytes, so four of them are twice --checkpoint.
+    expect log_files.sum(path => read_log(path).utf8_lossy().count("line 2: k = none")) <= 4
   })
 }
