@@ -50,7 +50,7 @@ None.
   the job is complete. If the log loses only that entry, nothing is refused, and the report is repeated.
 - A run that's refused prints no report, and leaves the stored one for the next.
 - Printed reports stay in the log until it's next compacted. After that, the store has at most one report
-  for each job whose last run failed.
+  for each job whose last run failed. A run with nothing to commit compacts it too, if that's due.
 - A store from before reports were logged has none to repeat. Once a run has logged one, the program of
   that time can't open the store.
 - Only one `run` can use a store at a time, and a second fails without waiting for it. `show` and `jobs`

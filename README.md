@@ -148,8 +148,8 @@ Overflow of a record's 128-bit number stops the program. It would take 2^64 addi
   and without compaction (src/crashes.tests). test/load.py kills the real program under load.
 - That every reading and split is printed, that a repeat says `earlier`, and that nothing is repeated
   after a success, with a fault at each file operation, and with drawn sequences of kills, power cuts,
-  failing disks, lost output and other jobs (src/interruptions.tests). That compaction drops printed
-  reports.
+  failing disks, lost output and other jobs (src/interruptions.tests). That printed reports don't
+  pile up, even if every job is killed.
 - Finding damage, and leaving a refused log as it is, by cutting off, zeroing and changing a log at
   places all along it. That a finished job's count outlasts a power cut, after a fault at each file
   operation of an earlier run.

@@ -127,12 +127,10 @@ pub fn Database.forget_report(edit self, job: Str, is_final: Bool) {
 
   if is_final { @log.append(bytes.encode(Entry.printed(job))) }
   @store.forget_report(job)
-
-  // Any sooner, and the checkpoint would keep a copy of the report.
-  @checkpoint_if_due()
 }
 
-fn Database.checkpoint_if_due(edit self) {
+// Call this after dropping a report, or the checkpoint keeps a copy of it.
+pub fn Database.checkpoint_if_due(edit self) {
   claim identical(@store, old @store)
 
   @log.checkpoint_if_due(put => {

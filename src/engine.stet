@@ -279,6 +279,10 @@ pub fn run<E>(
     database.forget_report(script.job, is_final: workers.is_empty())
   }
 
+  // Recovering from a crash copies the log, and later runs take that copy for a checkpoint. So even
+  // a run with nothing to commit has to compact it.
+  database.checkpoint_if_due()
+
   var plan = Planner.new(policy, workers.map(worker => running.left(worker)))
   while not workers.is_empty() {
     invariant is_ascending(workers) and running.agrees_with(database.store)
@@ -292,6 +296,7 @@ pub fn run<E>(
     workers.retain(worker => running.is_unfinished(worker))
     print(database.store.report(script.job) else panic("a phase is committed with its report"))
     database.forget_report(script.job, is_final: workers.is_empty())
+    database.checkpoint_if_due()
     plan.advance(ended)
   }
 }
