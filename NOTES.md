@@ -15,6 +15,10 @@ None.
    however often it was interrupted.
 8. A report is only ever of a phase that was committed, and repeating it never changes a record or a
    reading.
+9. A percentile is never below the true delay of its rank, and never more than 1% above it. Counts, `max`
+   and `over` are exact.
+10. The same committed delays give the same figures, however they were divided among workers, pieces,
+    jobs or pooled records, and whenever a run was killed.
 
 ## Other rules
 - A worker whose transaction waits doesn't run ahead, even if its later ones could run.
@@ -25,8 +29,15 @@ None.
   name is refused. A script with no transactions doesn't claim its name.
 - A script with a bad line, or one that isn't UTF-8, is refused whole, before the store is opened.
 - Keys, labels and names are single printable words. A key or a label has no `;`, and a worker's
-  name no `:`. N is a whole number of 64 bits, and may be negative.
+  name no `:`. N is a whole number of 64 bits, and may be negative, except in a `tally`.
 - Equal delays are ranked by label, in byte order. A case that's offered twice is listed twice.
+- A tally takes room for each rounded delay that it has seen, and not for each delay. A job without
+  `tally` isn't noticeably slower or larger than it was before there were tallies.
+- A record's number, list and tally don't affect each other, but it's split as a whole. So while it's
+  split for `tally`, an `add` to it waits.
+- `--over N` is read like a script's N, and printed as a plain number, so `+05` is printed as 5. The
+  64-bit limit is signed, so the largest N is 9220000000000000000.
+- An empty `--prefix` chooses every record that has a tally. One that matches nothing isn't an error.
 - By default, one transaction in 8 is sampled, and `--threshold` is 8.
 - `--keep` is fixed when the store is created.
 - Different workers' transactions interleave in any order, so a `get`, or a record that takes both
