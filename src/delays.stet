@@ -25,6 +25,16 @@ fn round_up(delay: Delay) -> i128 {
   digits * scale
 }
 
+// A delay that rounding leaves as it is, so that a tally knows exactly how many are above it.
+pub type Target { pub readonly delay: Delay }
+  claim rounded(@delay) == @delay
+
+pub fn Target.of(delay: Int) -> Target? {
+  claim if delay >= 0 and rounded(delay) == delay { result?.delay == delay } else { result is none }
+
+  if delay >= 0 and round_up(delay) == delay { Target { delay } } else { none }
+}
+
 // The longest of the delays that round to the same number as this one. That's the number itself,
 // unless it's too large to be a delay.
 pub spec fn ceiling_of(delay: Int) -> Int { min(rounded(delay), Int.max_value()) }

@@ -18,3 +18,6 @@ test "a delay is rounded up to three significant digits" {
 
 expect ceiling(12_345) == 12_400
 expect ceiling(9_220_000_000_000_000_001) == Int.max_value()
+
+expect [0, 1000, 1010, 9_220_000_000_000_000_000].all(delay => Target.of(delay)?.delay == delay)
+expect [-1, 1001, 12_340, Int.max_value()].all(delay => Target.of(delay) is none)

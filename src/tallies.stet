@@ -23,8 +23,16 @@ pub type Tally { pub readonly buckets: List<Bucket>, pub readonly largest: Delay
 
 pub Tally is Bytes
 
+// Says that the tally has counted just these delays.
+pub spec fn Tally.is_of(self, counted: [Int]) -> Bool {
+  counted.has(@largest) and (every delay in counted { 0 <= delay <= @largest }) and every bar: Int {
+    count_above(@buckets, bar) == counted.count(delay => ceiling_of(delay) > bar)
+  }
+}
+
 // Returns a tally of just this delay.
 pub fn Tally.of(delay: Delay) -> Tally {
+  claim result.is_of([delay])
   claim result.largest == delay
   claim every bar: Int {
     count_above(result.buckets, bar) == Int(ceiling_of(delay) > bar)
@@ -48,6 +56,10 @@ fn Tally.add_bucket(edit self, bucket: Bucket) {
 }
 
 pub fn Tally.add(edit self, delay: Delay) {
+  claim every counted: [Int] {
+    if (old self).is_of(counted) { @is_of(counted + [delay]) }
+  }
+
   claim @largest == max(old @largest, delay)
   claim every bar: Int {
     count_above(@buckets, bar) == count_above(old @buckets, bar) + Int(ceiling_of(delay) > bar)
@@ -58,6 +70,12 @@ pub fn Tally.add(edit self, delay: Delay) {
 }
 
 pub fn Tally.merge(edit self, other: Tally) {
+  claim every ours: [Int] {
+    every theirs: [Int] {
+      if (old self).is_of(ours) and other.is_of(theirs) { @is_of(ours + theirs) }
+    }
+  }
+
   claim @largest == max(old @largest, other.largest)
   claim every bar: Int {
     count_above(@buckets, bar) == count_above(old @buckets, bar) + count_above(other.buckets, bar)
