@@ -1,7 +1,8 @@
 // Proves that splitting a record can't change its value. Nothing here runs. For the same rule about
 // the code that does, see `run_phase` in engine.stet.
 import ./records { Kind, Piece, Record, Update }
-import ./worst { Case, Keep, count_as_bad, same_counts_same_list }
+import ./views { same_views_same_record, view_of }
+import ./worst { Case, Keep }
 
 // Any order of updates can be reached by swapping neighbors, so this covers every order.
 pub fn order_is_irrelevant(start: Record, a: Update, b: Update, keep: Keep) -> Bool {
@@ -13,7 +14,7 @@ pub fn order_is_irrelevant(start: Record, a: Update, b: Update, keep: Keep) -> B
   one.apply(b, keep)
   other.apply(b, keep)
   other.apply(a, keep)
-  proof same_counts_same_list(one.worst, other.worst)
+  proof same_views_same_record(one, other)
   one == other
 }
 
@@ -43,7 +44,7 @@ pub fn rejoining_is_exact(start: Record, workers: [List<Update>], kind: Kind, ke
     }
 
     rejoined.rejoin(piece, keep)
-    proof same_counts_same_list(rejoined.worst, direct.worst)
+    proof same_views_same_record(rejoined, direct)
   }
 
   rejoined == direct
@@ -51,15 +52,7 @@ pub fn rejoining_is_exact(start: Record, workers: [List<Update>], kind: Kind, ke
 
 // Says that the piece is all that lies between two values of a record.
 spec fn leads_to(before: Record, piece: Piece, after: Record, keep: Int) -> Bool {
-  match piece {
-    :sum(sum) => after.worst == before.worst
-      and after.number is some(total)
-      and total == (before.number else 0) + sum
-    :peak(peak) =>
-      after.worst == before.worst and after.number == max(before.number else i128(peak), i128(peak))
-    :cases(list) => after.number == before.number and every bar: Case {
-      count_as_bad(after.worst.cases, bar)
-        == min(keep, count_as_bad(before.worst.cases, bar) + count_as_bad(list.cases, bar))
-    }
+  every bar: Case {
+    view_of(after, bar) == view_of(before, bar).rejoined(piece, keep)
   }
 }

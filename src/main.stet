@@ -147,7 +147,7 @@ fn read_store(folder: cli.File) -> Store {
 fn show(store: Store, keys: [Text]) {
   var text = ""
   for key in if keys.is_empty() { store.records.keys().sorted() } else { copy keys } {
-    text.add(reports.record_line(key, store.record(key)))
+    text.add(reports.record_line(key, store.record(key).summary()))
   }
 
   print(text)

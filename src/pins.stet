@@ -5,7 +5,7 @@ import ./scripts { KeyId, Script }
 pub data Pin { kind: Kind, key: Text }
 
 pub Pin is Shown, FromText {
-  misfit = "must be add:KEY, max:KEY or worst:KEY"
+  misfit = "must be add:KEY, max:KEY, worst:KEY or tally:KEY"
 
   fn text(self) -> Text { "{@kind.name}:{@key}" }
 

@@ -1,3 +1,5 @@
+import codec
+
 type Worker = Int where 0 <= it < 3
 
 fn applied(updates: [Update], keep: Keep = 3) -> Record {
@@ -40,4 +42,14 @@ test "rejoining the workers' pieces equals applying each update once" (
   var record = applied(earlier)
   for _, piece in pieces { record.rejoin(piece, 3) }
   expect record == applied(earlier + updates.map(((_, update)) => update))
+}
+
+test "a record reads back as it was written" (updates: List<Update>) {
+  record = applied(updates)
+  expect bytes.try_decode<Record>(bytes.encode(record)) == record
+}
+
+test "a record without a tally is written as it was before there were any" {
+  record = applied([:add(3), :worst(Case { delay: 95, label: "m2" })])
+  expect codec.hex(bytes.encode(record)) == "82766b1aad0381fea4a10209bf6ae1185f426d32"
 }

@@ -1,6 +1,7 @@
 // The text that the commands print.
 import ./phases { Phase, Reason, Split }
-import ./records { Record }
+import ./queries { Answer, Query }
+import ./records { Summary }
 import ./scripts { Script }
 import ./stores { Store }
 import ./turns { Turn, Usage }
@@ -8,11 +9,20 @@ import ./turns { Turn, Usage }
 // A phase that has ended. It has a turn for each worker that had work left.
 pub data Outcome { phase: read Phase, workers: [Size], turns: [Turn] }
 
-pub fn record_line(key: Str, record: Record) -> Text {
+fn answer_text(query: Query, answer: Answer) -> Text {
+  var text = "\{count {answer.count}"
+  for at, percent in query.percents { text.add(", p{percent.typed} {answer.percentiles[at]}") }
+  text.add(", max {answer.largest}")
+  for at, target in query.targets { text.add(", over {target.delay}: {answer.counts_over[at]}") }
+  text + "}"
+}
+
+pub fn record_line(key: Str, record: Summary) -> Text {
   var parts = List<Text>()
   if record.number is some(number) { parts.push("{number}") }
   cases = record.worst.cases.map(case => "{case.delay} {case.label}")
   if not cases.is_empty() { parts.push("[{cases.join(", ")}]") }
+  if record.tally is some(answer) { parts.push(answer_text(queries.usual, answer.value)) }
   "{key} = {if parts.is_empty() { "none" } else { parts.join(" ") }}\n"
 }
 

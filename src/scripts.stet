@@ -4,6 +4,7 @@
 //     ann: add eu.matches 1; max eu.peak 87; worst eu.slow 87 match-17
 //     bob: get eu.matches
 import sha256
+import ./delays { Delay }
 import ./records { Kind, Update }
 import ./worst { Case }
 
@@ -39,8 +40,9 @@ pub fn Script.transaction_count(self) -> Size { @workers.sum(worker => worker.tr
 pub table Problem | message: LogLine {
   no_job          | "a script begins with: job NAME"
   no_worker       | "expected WORKER: OPERATION; OPERATION ..."
-  bad_operation   | "expected add KEY N, max KEY N, worst KEY N LABEL or get KEY"
+  bad_operation   | "expected add KEY N, max KEY N, worst KEY N LABEL, tally KEY N or get KEY"
   bad_number      | "expected a whole number that fits in 64 bits"
+  negative_delay  | "a tally's delay can't be negative"
   bad_name        | "a name has a character that can't be printed"
   not_utf8        | "the line isn't UTF-8"
 }
@@ -57,6 +59,10 @@ fn parse_name(word: Str) -> Str {
 
 fn parse_number(word: Str) -> Int { word.to_int() else fail Problem.bad_number }
 
+fn parse_delay(word: Str) -> Delay {
+  Delay.of(parse_number(word)) else fail Problem.negative_delay
+}
+
 fn parse_operation(text: Str) -> (Str, Action) {
   match text.words().list() {
     ["add", key, amount] => (key, :update(:add(parse_number(amount))))
@@ -64,6 +70,7 @@ fn parse_operation(text: Str) -> (Str, Action) {
     ["worst", key, delay, label] => {
       (key, :update(:worst(Case { delay: parse_number(delay), label: parse_name(label) })))
     }
+    ["tally", key, delay] => (key, :update(:tally(parse_delay(delay))))
     ["get", key] => (key, :get)
     else => fail Problem.bad_operation
   }

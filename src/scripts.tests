@@ -44,6 +44,13 @@ expect parse("job j\na: get k;") fails BadLine { line: 2, problem: :bad_operatio
 expect parse("job j\na: add k 1 2") fails BadLine { line: 2, problem: :bad_operation }
 expect parse("job j\na: add k 1.5") fails BadLine { line: 2, problem: :bad_number }
 expect parse("job j\na: max k 9223372036854775808") fails BadLine { line: 2, problem: :bad_number }
+expect parse("job j\na: tally k -1") fails BadLine { line: 2, problem: :negative_delay }
+
+expect parse("job j\na: tally k 9223372036854775808") fails BadLine {
+  line: 2,
+  problem: :bad_number,
+}
+
 expect parse("job j\na: get \u{1b}[2J") fails BadLine { line: 2, problem: :bad_name }
 expect parse("job j\na: worst k 1 \u{7}") fails BadLine { line: 2, problem: :bad_name }
 

@@ -1,10 +1,10 @@
 // The records that workers share while a job runs. Each is in a slot with its own lock.
-import ./records { Record, Update }
+import ./records { Record, Summary, Update }
 import ./worst { Keep }
 
 // The key picks the slot.
 pub port Slots {
-  read(key: Int) -> Record
+  read(key: Int) -> Summary
 
   // This changes with every update.
   version(key: Int) -> Int
@@ -20,7 +20,7 @@ pub fn Slot.new(take record: Record) -> Slot { Slot { record } }
 pub spec fn Slot.has(self, record: Record) -> Bool { @record == record }
 
 pub Slot is Slots {
-  fn read(self, _key: Int) -> Record { @record }
+  fn read(self, _key: Int) -> Summary { @record.summary() }
 
   fn version(self, _key: Int) -> Int { @version }
 

@@ -2,14 +2,14 @@
 part turns_proofs
 
 import ./phases { Phase }
-import ./records { Kind, Piece, Record, Update }
+import ./records { Kind, Piece, Summary, Update }
 import ./scripts { KeyId, Step, Transaction }
 import ./slots { Slots }
 import ./views { holds }
 import ./worst { Keep }
 
 // What a `get` saw.
-pub data Reading { line: Int, key: KeyId, record: Record }
+pub data Reading { line: Int, key: KeyId, record: Summary }
 
 // A worker's piece of a split record, and how many updates went into it.
 pub data Share { piece: Piece, updates: Int }

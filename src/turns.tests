@@ -1,5 +1,6 @@
 import cores
 import ./phases { Split }
+import ./records { Record }
 import ./slots { Slot }
 
 // The first key in the script is split for `add`.
@@ -18,7 +19,7 @@ test "updates of a split record go to the worker's piece, and the rest to the sl
   )
   expect turn == Turn {
     committed: 2,
-    readings: [Reading { line: 3, key: 1, record: Record { number: 6 } }],
+    readings: [Reading { line: 3, key: 1, record: Summary { number: 6 } }],
     changed: [1],
     shares: Map.of_pairs([(0, Share { piece: :sum(7), updates: 3 })]),
   }

@@ -1,16 +1,21 @@
 // The terms in which the claims say that each update is applied once. Nothing here runs.
+import ./delays { ceiling_of }
 import ./records { Piece, Record, Update }
+import ./tallies { count_above, same_counts_same_tally }
 import ./worst { Case, count_as_bad, is_as_bad, same_counts_same_list }
 
-// A record's number, and how many of its cases reach one bar. A proof can't build a Record, whose
-// number and list have limits, so it follows the record's views instead.
-pub spec data View { number: Int?, bar: Case, as_bad: Int }
+// A record's number, how many of its cases reach one bar, how many of its tally's delays are in
+// buckets above that bar, and the largest of them all. A proof can't build a Record, whose parts
+// have limits, so it follows the record's views instead.
+pub spec data View { number: Int?, bar: Case, as_bad: Int, above: Int, largest: Int? }
 
 pub spec fn view_of(record: Record, bar: Case) -> View {
   View {
     number: if record.number is some(number) { some(number) } else { none },
     bar,
     as_bad: count_as_bad(record.worst.cases, bar),
+    above: if record.tally is some(tally) { count_above(tally.buckets, bar.delay) } else { 0 },
+    largest: if record.tally is some(tally) { some(tally.largest) } else { none },
   }
 }
 
@@ -20,6 +25,18 @@ pub proof fn same_views_same_record(a: Record, b: Record) {
   claim a == b
 
   same_counts_same_list(a.worst, b.worst)
+  prove view_of(a, Case { delay: 0, label: "" }) == view_of(b, Case { delay: 0, label: "" })
+  if a.tally is some(x) and b.tally is some(y) {
+    prove every delay: Int {
+      count_above(x.buckets, delay) == count_above(y.buckets, delay)
+    } by {
+      if Int.min_value() <= delay <= Int.max_value() {
+        prove view_of(a, Case { delay, label: "" }) == view_of(b, Case { delay, label: "" })
+      }
+    }
+
+    same_counts_same_tally(x.value, y.value)
+  }
 }
 
 pub spec fn View.updated(self, update: Update, keep: Int) -> View {
@@ -27,6 +44,11 @@ pub spec fn View.updated(self, update: Update, keep: Int) -> View {
     :add(amount) => View { ..self, number: (@number else 0) + amount }
     :max(value) => View { ..self, number: max(@number else value, value) }
     :worst(case) => View { ..self, as_bad: min(keep, @as_bad + Int(is_as_bad(case, @bar))) }
+    :tally(delay) => View {
+      ..self,
+      above: @above + Int(ceiling_of(delay) > @bar.delay),
+      largest: max(@largest else delay, delay),
+    }
   }
 }
 
@@ -46,6 +68,11 @@ pub spec fn View.rejoined(self, piece: Piece, keep: Int) -> View {
       self
     } else {
       View { ..self, as_bad: min(keep, @as_bad + count_as_bad(list.cases, @bar)) }
+    }
+    :delays(tally) => View {
+      ..self,
+      above: @above + count_above(tally.buckets, @bar.delay),
+      largest: max(@largest else tally.largest, tally.largest),
     }
   }
 }

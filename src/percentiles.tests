@@ -1,0 +1,124 @@
+// Tallies and percentiles, through the real main on a simulated machine.
+import codec
+import server/scenarios { CommandResult, run_command, write_file }
+import ./main
+import ./probes { log_files }
+
+const monday = """
+  job mon
+  ann: tally eu 87; tally us 20
+  bob: tally eu 95
+  ann: tally eu 40
+  cat: add eu 3; worst eu 95 m2
+  cat: get eu; get us
+  """
+
+// The record `thousand` gets each delay from 1 to 1000, a hundred to a line.
+fn tuesday() -> Text {
+  var text = """
+    job tue
+    ann: tally r.a 1001
+    ann: tally r.b 12345; tally r.b 0; tally r.b 99901; tally r.b 1000; tally r.b 9991; tally r.b 999
+    ann: tally R.big 9223372036854775807; tally R.big 9220000000000000001; tally R.big 9210000000000000001
+    ann: add r.n 7
+
+    """
+  for top in 100..=1000 by 100 {
+    text.add("ann: {List.filled_by(100, at => "tally thousand {top - at}").join("; ")}\n")
+  }
+
+  text + "ann: get r.a; get r.b; get R.big\n"
+}
+
+fn with_tool(scene: fn()) {
+  scenarios.run(main.main, autostart: false, files: [("mon", monday), ("tue", tuesday())], scene)
+}
+
+// Returns what a command prints, and expects it to succeed.
+fn output_of(command: Str) -> Text {
+  ran = run_command(command)
+  expect ran.exit_code == 0
+  ran.stdout
+}
+
+test "a tally is split like any other kind, and printed after the number and the list"
+    with scenarios {
+  with_tool(() => {
+    expect output_of("run db mon --split tally:eu") == """
+      split phase: 3 committed
+        split eu for tally (asked for), rejoined 3 updates in 2 pieces
+        cat, line 5: waits for eu
+      joined phase: 2 committed
+        cat, line 6: eu = 3 [95 m2] \{count 3, p50 87, p95 95, p99 95, max 95}
+        cat, line 6: us = \{count 1, p50 20, p95 20, p99 20, max 20}
+      job mon is complete: 5 committed now, 0 earlier
+
+      """
+    expect output_of("show db") == """
+      eu = 3 [95 m2] \{count 3, p50 87, p95 95, p99 95, max 95}
+      us = \{count 1, p50 20, p95 20, p99 20, max 20}
+
+      """
+  })
+}
+
+test "a percentile is never above the largest delay, up to the 64-bit limit" with scenarios {
+  most = Int.max_value()
+  with_tool(() => {
+    expect output_of("run db tue --checkpoint 0") == """
+      joined phase: 15 committed
+        ann, line 16: r.a = \{count 1, p50 1001, p95 1001, p99 1001, max 1001}
+        ann, line 16: r.b = \{count 6, p50 1000, p95 99901, p99 99901, max 99901}
+        ann, line 16: R.big = \{count 3, p50 {most}, p95 {most}, p99 {most}, max {most}}
+      job tue is complete: 15 committed now, 0 earlier
+
+      """
+  })
+}
+
+test "a negative delay is a bad line" with scenarios {
+  with_tool(() => {
+    write_file("wed", "job wed\nann: tally eu 5\nbob: tally eu -1\n")
+    expect run_command("run db wed") == CommandResult {
+      exit_code: 1,
+      stderr: "hotsplit: line 3: a tally's delay can't be negative\n",
+    }
+  })
+}
+
+const old_script = "job old\nann: add eu 3; worst eu 95 m2; add hot 1; get eu\nann: get hot\n"
+
+// This is from before there were tallies. That script's first phase split `hot`, and its report was
+// lost.
+const old_log = """
+  0a323138343231333439362031200a0a3230333138303032323320313520c15645fb4a0a0a3833303135303834382033
+  3620c1f8c583df30b6927af4616243686f74c1e6e701616242657582766b1aad0381fea4a10209bf6ae1185f426d3261
+  62436f6c6484502db66d2d96f9ac589273706c69742070686173653a203120636f6d6d6974746564fb4a202073706c69
+  7420686f7420666f7220616464202861736b656420666f72292c2072656a6f696e656420312075706461746520696e20
+  31207069656365fb4a2020616e6e2c206c696e6520323a206575203d2033205b3935206d325dfb4a2020616e6e2c206c
+  696e6520333a20776169747320666f7220686f74fb4a6243616e6e01025820a84d6abdda17fb4a486d2316fd2ba8691d
+  3daa39b6ac7988043332e99e574a255b0a0a343132313633383731203d3330350a
+  """
+
+test "a store from before tallies takes them, and keeps its records and its unprinted report"
+    with scenarios {
+  with_tool(() => {
+    write_file("old", old_script)
+    write_file(log_files[0], codec.from_hex(old_log.replace("\n", "")) else panic("it's hex"))
+    write_file(log_files[1], "\n{"-".repeat(62)}\n")
+    write_file("new", "job new\nann: tally eu 7")
+    _ = output_of("run db new {each("", "--checkpoint 0")}")
+    expect output_of("show db")
+      == "eu = 3 [95 m2] \{count 1, p50 7, p95 7, p99 7, max 7}\nhot = 1\n"
+    expect output_of("run db old") == """
+      split phase: 1 committed earlier
+        split hot for add (asked for), rejoined 1 update in 1 piece
+        ann, line 2: eu = 3 [95 m2]
+        ann, line 3: waits for hot
+      joined phase: 1 committed
+        ann, line 3: hot = 1
+      job old is complete: 1 committed now, 1 earlier
+
+      """
+  })
+}

@@ -1,0 +1,29 @@
+// Which figures to give of a tally, and the answers.
+import ./delays { Delay, Target }
+import ./figures { Share }
+import ./tallies { Count, Tally }
+
+// A percentile to give. It keeps its spelling, since it's printed as it was typed.
+pub data Percent { typed: Text, share: Share }
+
+pub data Query { percents: List<Percent>, targets: List<Target> = [] }
+
+pub const usual = Query {
+  percents: [
+    Percent { typed: "50", share: 50_000 },
+    Percent { typed: "95", share: 95_000 },
+    Percent { typed: "99", share: 99_000 },
+  ],
+}
+
+// The lists are in the order of the query's.
+pub data Answer { count: Count, percentiles: List<Delay>, largest: Delay, counts_over: List<Int> }
+
+pub fn Query.answer(self, tally: Tally) -> Answer {
+  Answer {
+    count: figures.count(tally),
+    percentiles: @percents.map(percent => figures.percentile(tally, percent.share)),
+    largest: tally.largest,
+    counts_over: @targets.map(target => figures.count_over(tally, target)),
+  }
+}
