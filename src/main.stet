@@ -8,6 +8,8 @@ import ./engine
 import ./phases
 import ./pins { Pin }
 import ./planner { Policy, Threshold }
+import ./pools
+import ./queries { Query }
 import ./reports
 import ./scripts { Script }
 import ./stores { Store }
@@ -19,7 +21,9 @@ const default_keep = 10
 type Command =
   | run(store: cli.File, script: cli.File, RunOptions)  // run a script, or resume it
   | show(store: cli.File, keys: List<Text>)             // print these records, or all of them
-  | jobs(store: cli.File)                               // print how much of each job is committed
+  // print the tallies of these records, or of all that have one, and then of them all together
+  | percentiles(store: cli.File, keys: List<Text>, PercentileOptions)
+  | jobs(store: cli.File)  // print how much of each job is committed
 
 data RunOptions {
   keep: Keep?,  // how many worst cases the lists of a new store keep, if not 10
@@ -33,8 +37,13 @@ data RunOptions {
   checkpoint: Size = 4 << 20,  // compact the log once it has grown by at least this many bytes
 }
 
+data PercentileOptions {
+  prefix: List<Text>,  // also choose every record that has a tally and whose key begins with TEXT
+}
+
 Command is cli.Cli
 RunOptions is cli.Cli { split as "--split KIND:KEY" }
+PercentileOptions is cli.Cli { prefix as "--prefix TEXT" }
 
 type Failure = refused(Text) | unusable(Text) | store_failed(Text) | output_lost(Text)
 
@@ -153,10 +162,15 @@ fn show(store: Store, keys: [Text]) {
   print(text)
 }
 
+fn percentiles(store: Store, keys: [Text], options: PercentileOptions) {
+  print(reports.percentile_lines(store, pools.choose(store, keys, options.prefix), queries.usual))
+}
+
 fn execute(command: Command) {
   match command {
     :run(store, script, options) => run(store.path(), read_script(script), options)
     :show(store, keys) => show(read_store(store), keys)
+    :percentiles(store, keys, options) => percentiles(read_store(store), keys, options)
     :jobs(store) => print(reports.job_lines(read_store(store)))
   }
 }

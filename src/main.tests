@@ -102,7 +102,7 @@ test "a path that has no store is never blamed on a failing store" with scenario
     each(("new", true), ("new/db", true), ("other", true), ("monday", false), ("monday/db", false))
   with_tool(() => {
     write_file("other/notes", "")
-    for command in ["show", "jobs"] {
+    for command in ["show", "jobs", "percentiles"] {
       expect run_command("{command} {path}") == failure(2, "there's no store in {path}")
     }
 
@@ -125,7 +125,9 @@ test "a damaged log is refused, and left as it is" with scenarios {
     var log = read_file_bytes("db/commits.0") else panic("a new store's log is commits.0")
     log[log.find_bytes("eu.matches") else panic("the first batch has this key")] = 'E'
     write_file("db/commits.0", log)
-    for command in ["show db", "jobs db", "run db monday"] { expect is_refused_as_damaged(command) }
+    for command in ["show db", "jobs db", "percentiles db", "run db monday"] {
+      expect is_refused_as_damaged(command)
+    }
 
     expect read_file_bytes("db/commits.0") == log
   })

@@ -1,6 +1,6 @@
 // Tallies and percentiles, through the real main on a simulated machine.
 import codec
-import server/scenarios { CommandResult, run_command, write_file }
+import server/scenarios { CommandResult, run_command, start_command, write_file }
 import ./main
 import ./probes { log_files }
 
@@ -120,5 +120,54 @@ test "a store from before tallies takes them, and keeps its records and its unpr
       job old is complete: 1 committed now, 1 earlier
 
       """
+  })
+}
+
+fn with_both_days(scene: fn()) {
+  with_tool(() => {
+    _ = output_of("run db mon --split tally:eu")
+    _ = output_of("run db tue --checkpoint 0")
+    scene()
+  })
+}
+
+test "each chosen record is listed in order, and pooled once" with scenarios {
+  with_both_days(() => {
+    expect output_of("percentiles db us mars eu us") == """
+      eu = \{count 3, p50 87, p95 95, p99 95, max 95}
+      mars = none
+      us = \{count 1, p50 20, p95 20, p99 20, max 20}
+      all together = \{count 4, p50 40, p95 95, p99 95, max 95}
+
+      """
+  })
+}
+
+test "a key is always chosen, and any other record only if it has a tally" with scenarios {
+  (arguments, listed) = each(
+    ("", "R.big eu r.a r.b thousand us"),
+    ("--prefix=", "R.big eu r.a r.b thousand us"),
+    ("--prefix r.", "r.a r.b"),
+    ("us r.n --prefix r. --prefix r.a --prefix R", "R.big r.a r.b r.n us"),
+    ("--prefix x", ""),
+  )
+
+  with_both_days(() => {
+    names = output_of("percentiles db {arguments}").lines().map(line => copy line.cut_text(" = ").0)
+    expect names.join(" ") == "{listed} all together".trim()
+  })
+}
+
+test "with no delays to pool, there are no figures" with scenarios {
+  with_both_days(() => {
+    expect output_of("percentiles db r.n --prefix x") == "r.n = none\nall together = none\n"
+  })
+}
+
+test "percentiles says so if its output is lost" with scenarios {
+  with_both_days(() => {
+    process = start_command("percentiles db")
+    process.close_output()
+    expect process.wait_for_exit(1m) == 4
   })
 }

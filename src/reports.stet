@@ -1,9 +1,11 @@
 // The text that the commands print.
 import ./phases { Phase, Reason, Split }
+import ./pools
 import ./queries { Answer, Query }
 import ./records { Summary }
 import ./scripts { Script }
 import ./stores { Store }
+import ./tallies { Tally }
 import ./turns { Turn, Usage }
 
 // A phase that has ended. It has a turn for each worker that had work left.
@@ -24,6 +26,17 @@ pub fn record_line(key: Str, record: Summary) -> Text {
   if not cases.is_empty() { parts.push("[{cases.join(", ")}]") }
   if record.tally is some(answer) { parts.push(answer_text(queries.usual, answer.value)) }
   "{key} = {if parts.is_empty() { "none" } else { parts.join(" ") }}\n"
+}
+
+fn tally_line(name: Str, tally: read Tally?, query: Query) -> Text {
+  found = tally else return "{name} = none\n"
+  "{name} = {answer_text(query, query.answer(found))}\n"
+}
+
+pub fn percentile_lines(store: Store, keys: [Text], query: Query) -> Text {
+  var text = ""
+  for key in keys { text.add(tally_line(key, store.tally(key), query)) }
+  text + tally_line("all together", pools.pool(store, keys), query)
 }
 
 pub fn job_lines(store: Store) -> Text {

@@ -2,6 +2,7 @@
 // been committed or is being replayed after a crash.
 import bytes { Bytes }
 import ./records { Piece, Record }
+import ./tallies { Tally }
 import ./views { view_of }
 import ./worst { Case, Keep }
 
@@ -54,6 +55,8 @@ pub type Store {
 pub fn Store.new(keep: Keep) -> Store { Store { keep } }
 
 pub fn Store.record(self, key: Str) -> Record { @records.get(key) else Record {} }
+
+pub fn Store.tally(self, key: Str) -> read Tally? { (try (try @records.get(key)).tally).value }
 
 // Returns the report of the job's last phase, if it may not have been printed.
 pub fn Store.report(self, job: Str) -> Str? { try (try @jobs.get(job)).report }

@@ -1,0 +1,56 @@
+// Chooses records by their keys, and pools their tallies.
+import ./stores { Store }
+import ./tallies { Tally }
+
+// Returns the keys of the chosen records in byte order.
+pub fn choose(store: Store, keys: [Text], prefixes: [Text]) -> List<Text> {
+  // Each is there once, however often it was chosen.
+  claim every i in 1..result.size { result[i - 1] < result[i] }
+  claim every key: Text {
+    result.has(key)
+      == (keys.has(key)
+        or (store.tally(key) is not none
+          and ((keys.is_empty() and prefixes.is_empty())
+            or prefixes.any(prefix => key.starts_with(prefix)))))
+  }
+
+  takes_all = keys.is_empty() and prefixes.is_empty()
+  var chosen = Set.of(keys)
+  for key, record in store.records {
+    if record.tally is not none and (takes_all or prefixes.any(prefix => key.starts_with(prefix))) {
+      chosen.add(key)
+    }
+  }
+
+  chosen.keys().sorted()
+}
+
+// Says that the tally has counted just these delays, or is none if there aren't any.
+pub spec fn has_counted(tally: read Tally?, counted: [Int]) -> Bool {
+  if tally is some(made) { made.is_of(counted) } else { counted.is_empty() }
+}
+
+// Returns one tally of these records' delays, or none if they have none.
+pub fn pool(store: Store, keys: [Text]) -> Tally? {
+  claim every counted: [List<Int>] {
+    if counted.size == keys.size
+        and every at, key in keys { has_counted(store.tally(key), counted[at]) } {
+      has_counted(result, counted.flat_map(part => part))
+    }
+  }
+
+  var pooled: Tally? = none
+  for done, key in keys {
+    invariant every counted: [List<Int>] {
+      if counted.size == keys.size
+          and every at, other in keys { has_counted(store.tally(other), counted[at]) } {
+        has_counted(pooled, counted[..done].flat_map(part => part))
+      }
+    }
+
+    tally = store.tally(key) else continue
+    if edit pooled is some(so_far) { so_far.merge(tally) } else { pooled = tally }
+  }
+
+  pooled
+}
