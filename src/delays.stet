@@ -35,6 +35,14 @@ pub fn Target.of(delay: Int) -> Target? {
   if delay >= 0 and round_up(delay) == delay { Target { delay } } else { none }
 }
 
+pub Target is Shown, FromText {
+  misfit = "must be a whole number of 64 bits, 0 or more, with at most three significant digits"
+
+  fn text(self) -> Text { "{@delay}" }
+
+  fn read(text: Str) -> Target? { Target.of(try text.to_int()) }
+}
+
 // The longest of the delays that round to the same number as this one. That's the number itself,
 // unless it's too large to be a delay.
 pub spec fn ceiling_of(delay: Int) -> Int { min(rounded(delay), Int.max_value()) }

@@ -4,12 +4,13 @@ import error
 import io
 import system
 import ./database { Database }
+import ./delays { Target }
 import ./engine
 import ./phases
 import ./pins { Pin }
 import ./planner { Policy, Threshold }
 import ./pools
-import ./queries { Query }
+import ./queries { Percent, Query }
 import ./reports
 import ./scripts { Script }
 import ./stores { Store }
@@ -18,10 +19,18 @@ import ./worst { Keep }
 const default_keep = 10
 
 // A statistics store that splits its most contested records among the workers.
+//
+// A script begins with `job NAME`, and each later line is `WORKER: OPERATION; OPERATION ...`. The
+// operations are `add KEY N`, `max KEY N`, `worst KEY N LABEL`, `tally KEY N` and `get KEY`.
+//
+// `tally` counts one delay of N, which is 0 or more. `get` and `show` print a tally's count, p50,
+// p95, p99 and max. Delays are rounded up to three significant digits, so a percentile can be up to
+// 1% too high. The count and the max are exact.
 type Command =
   | run(store: cli.File, script: cli.File, RunOptions)  // run a script, or resume it
   | show(store: cli.File, keys: List<Text>)             // print these records, or all of them
-  // print the tallies of these records, or of all that have one, and then of them all together
+  // print each chosen record's tally, and then all of them pooled. With no KEYS and no --prefix,
+  // every record that has a tally is chosen
   | percentiles(store: cli.File, keys: List<Text>, PercentileOptions)
   | jobs(store: cli.File)  // print how much of each job is committed
 
@@ -33,17 +42,27 @@ data RunOptions {
   phase: phases.Length?,
   sample: Size = 8,  // look for conflicts in one of every N transactions, or in none if N is 0
   threshold: Threshold = 8,  // split a record after this many sampled conflicts in a phase
-  split: List<Pin>,  // split a record whether or not it's contested, as in add:KEY
+  // split a record whether or not it's contested. KIND is add, max, worst or tally
+  split: List<Pin>,
   checkpoint: Size = 4 << 20,  // compact the log once it has grown by at least this many bytes
 }
 
 data PercentileOptions {
   prefix: List<Text>,  // also choose every record that has a tally and whose key begins with TEXT
+  // print percentile P, in place of 50, 95 and 99. P is above 0 and at most 100, with at most three
+  // digits after a point
+  at: List<Percent>,
+  // also print exactly how many delays are above N, which is 0 or more, and has at most three
+  // significant digits
+  over: List<Target>,
 }
 
 Command is cli.Cli
 RunOptions is cli.Cli { split as "--split KIND:KEY" }
-PercentileOptions is cli.Cli { prefix as "--prefix TEXT" }
+
+PercentileOptions is cli.Cli {
+  prefix as "--prefix TEXT", at as "--at P", over as "--over N"
+}
 
 type Failure = refused(Text) | unusable(Text) | store_failed(Text) | output_lost(Text)
 
@@ -163,7 +182,12 @@ fn show(store: Store, keys: [Text]) {
 }
 
 fn percentiles(store: Store, keys: [Text], options: PercentileOptions) {
-  print(reports.percentile_lines(store, pools.choose(store, keys, options.prefix), queries.usual))
+  query = Query {
+    percents: if options.at.is_empty() { queries.usual.percents } else { options.at },
+    targets: options.over,
+  }
+
+  print(reports.percentile_lines(store, pools.choose(store, keys, options.prefix), query))
 }
 
 fn execute(command: Command) {

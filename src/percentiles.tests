@@ -171,3 +171,51 @@ test "percentiles says so if its output is lost" with scenarios {
     expect process.wait_for_exit(1m) == 4
   })
 }
+
+test "each --at and --over is printed in the order given" with scenarios {
+  with_both_days(() => {
+    options =
+      "--prefix r. --prefix r.a --at 80 --at 50.0 --at 100 --over 12300 --over 1000 --over 0"
+    expect output_of("percentiles db r.b {options}") == """
+      r.a = \{count 1, p80 1001, p50.0 1001, p100 1001, max 1001, over 12300: 0, over 1000: 1, over 0: 1}
+      r.b = \{count 6, p80 12400, p50.0 1000, p100 99901, max 99901, over 12300: 2, over 1000: 3, over 0: 5}
+      all together = \{count 7, p80 12400, p50.0 1010, p100 99901, max 99901, over 12300: 2, over 1000: 4, over 0: 6}
+
+      """
+    expect output_of("percentiles db us --over +05 --over 5")
+      .starts_with("us = \{count 1, p50 20, p95 20, p99 20, max 20, over 5: 1, over 5: 1}\n")
+  })
+}
+
+test "ranks are exact to a thousandth of a percent" with scenarios {
+  most = Int.max_value()
+  with_both_days(() => {
+    expect output_of("percentiles db --at 0.001 --at 16.1 --at 99.9") == """
+      R.big = \{count 3, p0.001 9220000000000000000, p16.1 9220000000000000000, p99.9 {most}, max {most}}
+      eu = \{count 3, p0.001 40, p16.1 40, p99.9 95, max 95}
+      r.a = \{count 1, p0.001 1001, p16.1 1001, p99.9 1001, max 1001}
+      r.b = \{count 6, p0.001 0, p16.1 0, p99.9 99901, max 99901}
+      thousand = \{count 1000, p0.001 1, p16.1 161, p99.9 999, max 1000}
+      us = \{count 1, p0.001 20, p16.1 20, p99.9 20, max 20}
+      all together = \{count 1014, p0.001 0, p16.1 159, p99.9 {most}, max {most}}
+
+      """
+  })
+}
+
+test "a wrong P or N exits with 2" with scenarios {
+  option = each(
+    "--at 0",
+    "--at 100.001",
+    "--over 1001",
+    "--over -1",
+    "--over 1.0",
+    "--over 9223372036854775807",
+    "--over 9230000000000000000",
+  )
+
+  with_both_days(() => {
+    ran = run_command("percentiles db eu {option}")
+    expect ran.exit_code == 2 and ran.stdout == "" and ran.stderr.contains("must be")
+  })
+}

@@ -6,6 +6,20 @@ import ./tallies { Count, Tally }
 // A percentile to give. It keeps its spelling, since it's printed as it was typed.
 pub data Percent { typed: Text, share: Share }
 
+pub Percent is Shown, FromText {
+  misfit = "must be above 0 and at most 100, with at most three digits after a point, as in 99.9"
+
+  fn text(self) -> Text { @typed }
+
+  fn read(text: Str) -> Percent? {
+    (whole, after_point) = text.cut('.')
+    fraction = after_point else "0"
+    if whole.is_empty() or not 1 <= fraction.size <= 3 { return none }
+    thousandths = try "{whole}{fraction.pad_end(3, '0')}".parse_digits(10)
+    Percent { typed: text, share: try Share.of(thousandths) }
+  }
+}
+
 pub data Query { percents: List<Percent>, targets: List<Target> = [] }
 
 pub const usual = Query {

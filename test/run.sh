@@ -46,5 +46,8 @@ expect_text err "there's no store"
 
 expect_exit 0 "$PROGRAM" --help
 expect_text out usage
+expect_text out "tally KEY N"
+expect_exit 0 "$PROGRAM" percentiles --help
+for option in "--prefix TEXT" "--at P" "--over N"; do expect_text out "$option"; done
 expect_exit 0 "$PROGRAM" run --help
 expect_text out "a sixteenth of the most that one worker has left"
