@@ -4,31 +4,40 @@ import sim { Sim }
 import tasks
 import server/scenarios { check_all_or_nothing, power_loss, remove_file, run_command, write_file }
 import ./main
+import ./model { tally_text }
 import ./probes { interleaved, log_files, logged_entries }
 
 // Each of ann's transactions adds 1, and each of bob's 100, so a total says how often each ran.
-// They take turns to have the peak, so it says whose piece was lost.
+// They take turns to have the peak, so it says whose piece was lost. `whole` has a tally that isn't
+// split.
 const script = """
   job tally
-  ann: add split 1; add whole 1; worst slow 1 a; max peak 2
-  bob: add split 100; add whole 100; worst slow 2 b; max peak 1
-  ann: add split 1; add whole 1; worst slow 1 a; max peak 3
-  bob: add split 100; add whole 100; worst slow 2 b; max peak 4; get split
-  ann: add split 1; add whole 1; worst slow 1 a; max peak 6
-  bob: add split 100; add whole 100; worst slow 2 b; max peak 5
+  ann: add split 1; add whole 1; worst slow 1 a; max peak 2; tally lag 1001; tally whole 7
+  bob: add split 100; add whole 100; worst slow 2 b; max peak 1; tally lag 1002
+  ann: add split 1; add whole 1; worst slow 1 a; max peak 3; tally lag 30; tally whole 7
+  bob: add split 100; add whole 100; worst slow 2 b; max peak 4; tally lag 2002; get split
+  ann: add split 1; add whole 1; worst slow 1 a; max peak 6; tally lag 3001; tally whole 7
+  bob: add split 100; add whole 100; worst slow 2 b; max peak 5; tally lag 0
   """
 
-const run_job = "run db script --phase 1 --split add:split --split worst:slow --split max:peak"
+const run_job =
+  "run db script --phase 1 --split add:split --split worst:slow --split max:peak --split tally:lag"
 
 fn with_tool(scene: fn()) {
   scenarios.run(main.main, autostart: false, files: [("script", script)], scene)
+}
+
+fn lag_after(ann: Size, bob: Size) -> Text {
+  tally_text([1001, 30, 3001][..ann] + [1002, 2002, 0][..bob])
 }
 
 fn records_after(ann: Size, bob: Size) -> Text {
   if ann + bob == 0 { return "" }
   cases = List<Text>.filled(bob, "2 b") + List<Text>.filled(ann, "1 a")
   (peak, total) = (max([0, 2, 3, 6][ann], [0, 1, 4, 5][bob]), ann + 100 * bob)
-  "peak = {peak}\nslow = [{cases.join(", ")}]\nsplit = {total}\nwhole = {total}\n"
+  lag = lag_after(ann, bob)
+  whole = if ann == 0 { "{total}" } else { "{total} {tally_text(List.filled(ann, 7))}" }
+  "lag = {lag}\npeak = {peak}\nslow = [{cases.join(", ")}]\nsplit = {total}\nwhole = {whole}\n"
 }
 
 // Adds up the numbers that follow `prefix` in the text.
@@ -92,7 +101,12 @@ test "two runs of a job at once don't count anything twice, and a reader sees wh
   with_tool(() => {
     write_file("empty", "job empty")
     expect run_command("run db empty").exit_code == 0
-    commands = ["{run_job} --checkpoint 1", "{run_job} --checkpoint 1", "show db"]
+    commands = [
+      "{run_job} --checkpoint 1",
+      "{run_job} --checkpoint 1",
+      "show db",
+      "percentiles db lag",
+    ]
     results = simulate(only: [], () => tasks.map(commands, command => run_command(command)))
 
     runs = results[..2]
@@ -106,6 +120,13 @@ test "two runs of a job at once don't count anything twice, and a reader sees wh
 
     seen = sum_after(results[2].stdout, "whole = ")
     expect results[2].exit_code == 0 and results[2].stdout == records_after(seen % 100, seen / 100)
+
+    // These are the counts that the phases end with.
+    expect results[3].exit_code == 0
+    expect [(0, 0), (1, 1), (2, 2), (3, 3)].any(((ann, bob)) => {
+      lag = lag_after(ann, bob)
+      results[3].stdout == "lag = {lag}\nall together = {lag}\n"
+    })
   })
 }
 
@@ -119,7 +140,7 @@ test "a commit that was shown after a kill survives a power cut" with scenarios 
 }
 
 // These workers are left to conflict, on a record of each kind. Their delays keep rising, so losing
-// any phase's pieces changes all three records.
+// any phase's pieces changes all four records.
 const rivals = ["ann", "bob", "cat"]
 const rounds = 70
 
@@ -131,7 +152,7 @@ fn rivals_script() -> Text {
     for worker, name in rivals {
       delay = delay_of(worker, round)
       text.add(
-        "{name}: add total {1000.pow(worker)}; max peak {delay}; worst slow {delay} {name}\n"
+        "{name}: add total {1000.pow(worker)}; max peak {delay}; worst slow {delay} {name}; tally lag {delay}\n"
       )
     }
   }
@@ -149,7 +170,8 @@ fn rivals_records_after(committed: [Int]) -> Text {
   worst = cases.sorted().reversed()
   (peak, _) = worst.first() else return ""
   listed = worst.first_items(10).map(((delay, name)) => "{delay} {name}")
-  "peak = {peak}\nslow = [{listed.join(", ")}]\ntotal = {total}\n"
+  lag = tally_text(cases.map(case => case.0))
+  "lag = {lag}\npeak = {peak}\nslow = [{listed.join(", ")}]\ntotal = {total}\n"
 }
 
 // The search for faults leaves the workers in an order that has no conflicts, so this names its
@@ -173,7 +195,7 @@ test "a fault in a split that conflicts caused loses nothing and repeats nothing
 
     // The runs are alike up to their faults, so the last shows which phases the others hit.
     if call == last_call {
-      for split in ["total for add", "peak for max", "slow for worst"] {
+      for split in ["total for add", "peak for max", "slow for worst", "lag for tally"] {
         expect printed.contains("split {split} (contested: ")
         expect printed.contains("split {split} (still busy: ")
       }

@@ -2,6 +2,7 @@
 import codec
 import server/scenarios { CommandResult, run_command, start_command, write_file }
 import ./main
+import ./model { Key, Who, tally_text }
 import ./probes { log_files }
 
 const monday = """
@@ -217,5 +218,45 @@ test "a wrong P or N exits with 2" with scenarios {
   with_both_days(() => {
     ran = run_command("percentiles db eu {option}")
     expect ran.exit_code == 2 and ran.stdout == "" and ran.stderr.contains("must be")
+  })
+}
+
+// Drawing the digits and the size apart gives delays of every size that share buckets.
+type Digits = Int where 0 <= it <= 9223
+type Power = Int where 0 <= it <= 15
+type Nudge = Int where 0 <= it <= 1
+type Day = Int where 0 <= it <= 2
+type Share = Int where 1 <= it <= 100_000
+data Match { day: Day, who: Who, region: Key, digits: Digits, power: Power, nudge: Nudge }
+
+fn Match.delay(self) -> Int { @digits * 10.pow(@power) + @nudge }
+
+test "however delays are divided among jobs, workers, pieces and records, the figures are the model's" (
+  matches: List<Match>,
+  share: Share,
+  bar: Match,
+  splits: Bool,
+  compacts: Bool,
+) with scenarios {
+  typed = "{share / 1000}.{(share % 1000).zero_pad(3)}"
+  target = bar.digits / 10 * 10.pow(bar.power + 1)
+  var expected = ""
+  for name in ["x", "y", "all together"] {
+    chosen = matches.filter(played => name == "all together" or played.region.name == name)
+    delays = chosen.map(played => played.delay())
+    expected.add("{name} = {tally_text(delays, [(typed, share)], [target])}\n")
+  }
+
+  with_tool(() => {
+    for day in 0..=2 {
+      lines = matches
+        .filter(played => played.day == day)
+        .map(played => "{played.who.name}: tally {played.region.name} {played.delay()}\n")
+      write_file("day", "job day{day}\ncat: get x\n{lines.join("")}")
+      split = if splits { " --split tally:x" } else { "" }
+      _ = output_of("run db day --phase 3{split}{if compacts { " --checkpoint 0" } else { "" }}")
+    }
+
+    expect output_of("percentiles db x y --at {typed} --over {target}") == expected
   })
 }
