@@ -30,14 +30,26 @@ def write_script():
             for region, delay, match in matches[writer]:
                 script.write(
                     f"{writer}: add {match} {delay}; add all 1; add {region}.matches 1; "
-                    f"max {region}.peak {delay}; worst {region}.slow {delay} {match}\n"
+                    f"max {region}.peak {delay}; worst {region}.slow {delay} {match}; "
+                    f"tally {region}.lag {delay}\n"
                 )
         script.write("reader: get all; get eu.matches; get us.matches\n" * READS)
 
 
+def tally_text(delays):
+    """Returns what a tally of these delays prints."""
+    delays = sorted(delays)
+    parts = [f"count {len(delays)}"]
+    for percent in [50, 95, 99]:
+        delay = delays[-(-len(delays) * percent // 100) - 1]
+        unit = 10 ** max(len(str(delay)) - 3, 0)
+        parts.append(f"p{percent} {min(-(-delay // unit) * unit, delays[-1])}")
+    return "{" + ", ".join(parts) + f", max {delays[-1]}}}"
+
+
 def expected_records(committed):
     """Returns what `show` should print once each writer has committed so many of its matches."""
-    numbers, cases = {}, {}
+    numbers, cases, lags = {}, {}, {}
     for writer in WRITERS:
         for region, delay, match in matches[writer][: committed.get(writer, 0)]:
             numbers[match] = delay
@@ -45,6 +57,9 @@ def expected_records(committed):
                 numbers[key] = numbers.get(key, 0) + 1
             numbers[f"{region}.peak"] = max(numbers.get(f"{region}.peak", delay), delay)
             cases.setdefault(f"{region}.slow", []).append((-delay, match))
+            lags.setdefault(f"{region}.lag", []).append(delay)
+    for key, delays in lags.items():
+        numbers[key] = tally_text(delays)
     for key, found in cases.items():
         listed = ", ".join(f"{-delay} {match}" for delay, match in sorted(found)[:KEEP])
         numbers[key] = f"[{listed}]"
@@ -67,6 +82,9 @@ def test_contested_records_are_split():
     printed = output_of("run", "whole", "script")
     assert check_store("whole") == len(WRITERS) * MATCHES_PER_WRITER + READS
 
+    pooled = tally_text(delay for writer in WRITERS for _, delay, _ in matches[writer])
+    assert output_of("percentiles", "whole").endswith(f"\nall together = {pooled}\n")
+
     seen = [0 if value == "none" else int(value) for value in re.findall(r" = (\S+)$", printed, re.M)]
     assert len(seen) == 3 * READS
     assert seen[0::3] == [eu + us for eu, us in zip(seen[1::3], seen[2::3])], "a read saw a part"
@@ -76,7 +94,7 @@ def test_contested_records_are_split():
     hot = {("all", "add")} | {
         (f"{region}.{name}", kind)
         for region in ["eu", "us"]
-        for name, kind in [("matches", "add"), ("peak", "max"), ("slow", "worst")]
+        for name, kind in [("matches", "add"), ("peak", "max"), ("slow", "worst"), ("lag", "tally")]
     }
     assert splits <= hot, f"these weren't contested: {splits - hot}"
 
@@ -93,6 +111,17 @@ def test_a_job_of_many_short_workers_is_split():
         assert "  split hot for add (contested: " in printed, "the only record wasn't split"
 
 
+def test_the_widest_tally_is_split_and_stays_small():
+    delays = [rng.randrange(2 ** rng.randrange(1, 64)) for _ in range(1_000_000)]
+    lines = "".join(f"w{n % 4}: tally wide {delay}\n" for n, delay in enumerate(delays))
+    pathlib.Path("spread").write_text("job spread\n" + lines)
+    printed = output_of("run", "widest", "spread", "--checkpoint", "0")
+    assert output_of("show", "widest") == f"wide = {tally_text(delays)}\n"
+    assert sum(path.stat().st_size for path in pathlib.Path("widest").iterdir()) < 2_000_000, "it took room for each delay"
+    if len(os.sched_getaffinity(0)) > 1:
+        assert "  split wide for tally (contested: " in printed, "the only record wasn't split"
+
+
 def test_nothing_is_split_without_sampling():
     assert "split" not in output_of("run", "unsampled", "script", "--sample", "0", "--threshold", "1")
     assert check_store("unsampled") == len(WRITERS) * MATCHES_PER_WRITER + READS
@@ -105,7 +134,7 @@ def logged_entries(store):
 
 def test_kills_lose_and_repeat_nothing():
     command = ["run", "killed", "script", "--phase", "2000", "--checkpoint", "1"]
-    command += ["--split", "add:all", "--split", "max:eu.peak"]
+    command += ["--split", "add:all", "--split", "max:eu.peak", "--split", "tally:eu.lag"]
     stored, outputs = 0, []
     for _ in range(8):
         with subprocess.Popen([PROGRAM, *command], stdout=subprocess.PIPE, text=True) as process:
@@ -136,5 +165,6 @@ def test_kills_lose_and_repeat_nothing():
 write_script()
 test_contested_records_are_split()
 test_a_job_of_many_short_workers_is_split()
+test_the_widest_tally_is_split_and_stays_small()
 test_nothing_is_split_without_sampling()
 test_kills_lose_and_repeat_nothing()
