@@ -2,21 +2,32 @@
 import ./stores { Store }
 import ./tallies { Tally }
 
+// Says that the record is chosen even if it isn't named.
+spec fn is_found(key: Str, store: Store, keys: [Text], prefixes: [Text]) -> Bool {
+  store.tally(key) is not none
+    and if prefixes.is_empty() {
+      keys.is_empty()
+    } else {
+      prefixes.any(prefix => key.starts_with(prefix))
+    }
+}
+
 // Returns the keys of the chosen records in byte order.
 pub fn choose(store: Store, keys: [Text], prefixes: [Text]) -> List<Text> {
   // Each is there once, however often it was chosen.
   claim every i in 1..result.size { result[i - 1] < result[i] }
   claim every key: Text {
-    result.has(key)
-      == (keys.has(key)
-        or (store.tally(key) is not none
-          and ((keys.is_empty() and prefixes.is_empty())
-            or prefixes.any(prefix => key.starts_with(prefix)))))
+    result.has(key) == (keys.has(key) or is_found(key, store, keys, prefixes))
   }
 
   takes_all = keys.is_empty() and prefixes.is_empty()
   var chosen = Set.of(keys)
   for key, record in store.records {
+    invariant every other: Text {
+      chosen.has(other)
+        == (keys.has(other) or (not _rest.has(other) and is_found(other, store, keys, prefixes)))
+    }
+
     if record.tally is not none and (takes_all or prefixes.any(prefix => key.starts_with(prefix))) {
       chosen.add(key)
     }
