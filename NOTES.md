@@ -63,9 +63,10 @@ None.
 - Printed reports stay in the log until it's next compacted. After that, the store has at most one report
   for each job whose last run failed. A run with nothing to commit compacts it too, if that's due.
 - A store from before reports were logged has none to repeat. Once a run has logged one, the program of
-  that time can't open the store.
-- Only one `run` can use a store at a time, and a second fails without waiting for it. `show` and `jobs`
-  work beside it, see whole phases with their pieces rejoined, and sync the store before they print.
+  that time can't open the store. Nor can a program from before tallies, once one has been logged.
+- Only one `run` can use a store at a time, and a second fails without waiting for it. `show`, `jobs` and
+  `percentiles` work beside it, see whole phases with their pieces rejoined, and sync the store before
+  they print.
 - A log that's damaged, cut off or missing is refused if it lacks a transaction that the store's file
   commits.count has counted. Removing that file accepts the loss of the log's end, and running the jobs
   again then makes it good. Damage before the log's last batch, and a cut in its compacted part, are

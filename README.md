@@ -58,6 +58,7 @@ short to reach `--threshold`.
 |-|-|
 | `run STORE SCRIPT` | Runs a script, creating the store if there's none. After a kill, run it again to resume. `run --help` lists its options. |
 | `show STORE [KEY...]` | Prints these records, or all of them in order. |
+| `percentiles STORE [KEY...]` | Prints these records' tallies, or all of them, and then pools them. See [Percentiles](#percentiles). |
 | `jobs STORE` | Prints how many transactions each job and each of its workers has committed. |
 
 The exit code is 1 for a script or a `--keep` that's refused, 2 for a wrong argument or a missing
@@ -83,14 +84,52 @@ is repeated.
 
 A script begins with `job NAME`. Each later line is one transaction, written
 `WORKER: OPERATION; OPERATION ...`. Blank lines, and lines that begin with `#`, are skipped.
-A record has a number and a list of worst cases, and both start out empty.
+A record has a number, a list of worst cases and a tally of delays, and all three start out empty.
 
 | Operation | What it does |
 |-|-|
 | `add KEY N` | Adds N to the number. |
 | `max KEY N` | Raises the number to N. |
 | `worst KEY N LABEL` | Offers a case with delay N to the list, which keeps the 10 longest, or `--keep`. |
+| `tally KEY N` | Counts one delay of N in the tally. A negative N is a bad line. |
 | `get KEY` | Prints the record. |
+
+A record can be split for any one of the four kinds of update, by its conflicts or by `--split KIND:KEY`.
+
+## Percentiles
+
+`get` and `show` print a tally after any number and list:
+
+    eu = 3 [95 m2] {count 3, p50 87, p95 95, p99 95, max 95}
+
+A tally rounds its delays up to three significant digits, so that it needn't take room for each. 0 to 1000
+stay as they are, 1001 becomes 1010, and 12345 becomes 12400. The count and the max are exact.
+Percentile P is the rounded delay whose rank, from the smallest, is the count times P/100, rounded up. If
+the max is less than that, it's the max. So it's never below the true delay, and at most 1% above it.
+
+`percentiles` prints the tally of each chosen record, in byte order. Its last line pools them, as if all
+their delays had gone into one record. It reads a store as `show` does, and works beside a run.
+
+    $ tmp/main percentiles data us mars eu
+    eu = {count 3, p50 87, p95 95, p99 95, max 95}
+    mars = none
+    us = {count 1, p50 20, p95 20, p99 20, max 20}
+    all together = {count 4, p50 40, p95 95, p99 95, max 95}
+    $ tmp/main percentiles data --prefix e --at 99.9 --over 50
+    eu = {count 3, p99.9 95, max 95, over 50: 2}
+    all together = {count 3, p99.9 95, max 95, over 50: 2}
+
+A KEY is always chosen, and prints `none` if it has no tally. With no KEY and no `--prefix`, every record
+that has a tally is chosen. A record is listed and pooled once, however often it was chosen.
+
+| Option | What it does |
+|-|-|
+| `--prefix TEXT` | Also chooses every record that has a tally and whose key begins with TEXT. |
+| `--at P` | Prints percentile P in place of the usual three. P is digits, perhaps with a point and one to three more. It's above 0 and at most 100, and is printed as typed. |
+| `--over N` | Also prints exactly how many delays are above N. N is a whole number of 64 bits, 0 or more, that rounding leaves as it is. |
+
+All three can be repeated, and each `--at` and `--over` is printed in the order given. A wrong P or N
+exits with 2.
 
 ## What's proved
 
@@ -103,6 +142,13 @@ running the workers on several cores gives each one's own result, in order.
   of updates of one kind makes no difference (src/laws.stet). It stops at the store in memory: that
   the log, a checkpoint and `show` give back the same is only tested.
 - `add` and `max` compute the sum and the maximum, and a list keeps exactly the worst cases.
+- **A tally's figures are right.** Counting a delay, or merging two tallies, gives the tally of just
+  those delays, in whatever order. For such a tally, the count, the max and each count over a target are
+  exact, and a percentile follows the rule above, so it's never below the true delay or more than 1% above
+  it. That holds up to the 64-bit limit. Reading P and N, and printing the right figure under each name,
+  are only tested.
+- `percentiles` chooses just the records that it should, each once and in byte order. Pooling records gives
+  the tally of all their delays. That the command lists and pools the ones that it chose is only tested.
 - **Progress is exact.** The same commit stores how far each worker has got, a resumed job starts from
   the stored counts, and a run succeeds only once they cover the whole script.
 - **Split records are left alone.** A worker never reads or updates the shared copy of a split record,
@@ -120,7 +166,7 @@ running the workers on several cores gives each one's own result, in order.
   that the log and a checkpoint give the report back after a failure is only tested.
 - Until its job is complete, a run prints nothing but that job's stored report, marked if an earlier run
   committed it. The mark's wording is only tested.
-- Reading a store for `show` or `jobs` succeeds only if it has synced the store.
+- Reading a store for `show`, `percentiles` or `jobs` succeeds only if it has synced the store.
 - **Splits are reported.** A run that succeeds has printed one report for each commit, and a report has
   a line for every split of its phase. The lines' wording and numbers, and that the engine reports the
   phase that it ran, are only tested.
@@ -138,12 +184,13 @@ committed, and exits with 3. NOTES.md has the limits of that. It's proved that o
 store fails if it has fewer than the count that was read, and that a commit updates the file only after
 the log. That the right count is written and read back is only tested.
 
-Overflow of a record's 128-bit number stops the program. It would take 2^64 additions.
+Overflow of a record's 128-bit number stops the program. It would take 2^64 additions. So does
+overflow of a tally's count, or a pool's, which would take 2^63 delays.
 
 ## What's only tested
 
 - Recovery, by simulating a kill, a power cut and a failing disk at each file operation, with splits
-  of all three kinds that were asked for. Splits that conflicts caused meet a kill or a full disk at
+  of all four kinds that were asked for. Splits that conflicts caused meet a kill or a full disk at
   each write and sync of their first phases, with and without a power cut after it. Both are run with
   and without compaction (src/crashes.tests). test/load.py kills the real program under load.
 - That every reading and split is printed, that a repeat says `earlier`, and that nothing is repeated
@@ -155,6 +202,9 @@ Overflow of a record's 128-bit number stops the program. It would take 2^64 addi
   operation of an earlier run.
 - That results match running the transactions one at a time, in each worker's order, against an
   independent model (src/model.tests), and that readers see whole transactions.
+- That the figures are the model's, however the delays are divided among jobs, workers, pieces and records
+  (src/percentiles.tests). That older stores open and keep their unprinted reports, and that a record
+  without a tally is logged just as it was before there were any.
 - Sampling, the choice of what to split, `--checkpoint`, parsing, and two commands at once.
 
 ## Speed
@@ -165,3 +215,7 @@ and the script are held in memory, which came to 590 MB for that run. Inserting 
 proportion to `--keep`, which starts to show beyond some thousands. A run reads the store's log twice
 before it starts, which takes 0.7 s for two million records. Reports go through the log, so a job that
 prints 150 MB of readings takes 1.7 s, of which about 0.5 s is for logging them.
+
+A tally has a count for each rounded delay that it has seen, and there are about 15,000 of those in all.
+Two million delays in one record take 0.5 s, or 1.2 s if they're of every size. A `get` takes time in
+proportion to the tally's counts, up to 70 µs. `percentiles` takes 1.3 s for a million records.
