@@ -5,7 +5,6 @@ proof fn no_bucket_straddles(counted: [Int], target: Target) {
   claim counted.count(delay => ceiling_of(delay) > target.delay)
     == counted.count(delay => delay > target.delay)
 
-  prove target.delay < Int.max_value()
   prove every delay in counted { (ceiling_of(delay) > target.delay) == (delay > target.delay) } by {
     delays.rounding_keeps_order(delay, target.delay)
   }
@@ -42,15 +41,5 @@ proof fn ranks_agree(tally: Tally, counted: [Int], rank: Int, delay: Int, ceilin
     if other >= delay { ceiling_of(other) >= ceiling_of(delay) }
   } by {
     delays.rounding_keeps_order(delay, other)
-  }
-
-  prove if ceiling < ceiling_of(delay) {
-    counted.count(other => ceiling_of(other) > ceiling) + counted.count(other => other < delay)
-      >= counted.size
-  }
-
-  prove if ceiling > ceiling_of(delay) {
-    counted.count(other => ceiling_of(other) > ceiling - 1) + counted.count(other => other <= delay)
-      <= counted.size
   }
 }

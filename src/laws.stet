@@ -37,6 +37,8 @@ pub fn rejoining_is_exact(start: Record, workers: [List<Update>], kind: Kind, ke
     direct.apply(first, keep)
     for update in updates[1..] {
       invariant piece.kind() == kind and direct.worst.cases.size <= keep
+
+      // The piece stands for the worker's updates so far.
       invariant leads_to(rejoined, piece, direct, keep)
 
       piece.absorb(update, keep)

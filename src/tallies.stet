@@ -82,7 +82,6 @@ pub fn Tally.merge(edit self, other: Tally) {
   }
 
   for at, bucket in other.buckets {
-    invariant @largest == old @largest
     invariant every bar: Int {
       count_above(@buckets, bar)
         == count_above(old @buckets, bar) + count_above(other.buckets[..at], bar)

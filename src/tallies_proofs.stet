@@ -19,23 +19,11 @@ proof fn same_counts_same_buckets(a: [Bucket], b: [Bucket]) {
   claim a == b
 
   none_above_the_last(a, -1)
-  none_above_the_last(b, -1)
   if a.last() is some(x) and b.last() is some(y) {
     (rest_a, rest_b) = (a[..a.size - 1], b[..b.size - 1])
-    prove x.ceiling == y.ceiling by {
-      none_above_the_last(a, min(x.ceiling, y.ceiling))
-      none_above_the_last(b, min(x.ceiling, y.ceiling))
-    }
+    prove x.ceiling == y.ceiling by { none_above_the_last(a, min(x.ceiling, y.ceiling)) }
 
-    prove x.count == y.count by {
-      none_above_the_last(rest_a, x.ceiling - 1)
-      none_above_the_last(rest_b, x.ceiling - 1)
-      prove count_above(a, x.ceiling - 1) == count_above(b, x.ceiling - 1)
-    }
-
-    prove every bar: Int { count_above(rest_a, bar) == count_above(rest_b, bar) } by {
-      prove count_above(a, bar) == count_above(b, bar)
-    }
+    prove x.count == y.count by { none_above_the_last(rest_b, x.ceiling - 1) }
 
     same_counts_same_buckets(rest_a, rest_b)
   }

@@ -25,7 +25,6 @@ pub proof fn same_views_same_record(a: Record, b: Record) {
   claim a == b
 
   same_counts_same_list(a.worst, b.worst)
-  prove view_of(a, Case { delay: 0, label: "" }) == view_of(b, Case { delay: 0, label: "" })
   if a.tally is some(x) and b.tally is some(y) {
     prove every delay: Int {
       count_above(x.buckets, delay) == count_above(y.buckets, delay)
