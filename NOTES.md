@@ -1,7 +1,11 @@
 # Notes
 
 ## Open questions about the spec
-None.
+1. What should `forget` do with a job whose last report may not have been printed? Dropping the report
+   would break rule 6 and lose readings, and refusing the job would hold its name for ever if its script
+   is gone. So today `forget` prints the report first, and then forgets the job.
+2. Should `forget` refuse a job that's unfinished? Today it forgets it like any other. What it had
+   committed stays in the records, so running its script again counts that part a second time.
 
 ## Rules that must always hold
 1. A rejoined record is exactly what applying each committed operation once would have made it.
@@ -19,14 +23,18 @@ None.
    and `over` are exact.
 10. The same committed delays give the same figures, however they were divided among workers, pieces,
     jobs or pooled records, and whenever a run was killed.
+11. Forgetting a job changes no record, and no other job.
+12. Once a job is reported forgotten, no kill or power cut brings it back. An interrupted `forget` has
+    forgotten all of its jobs or none.
 
 ## Other rules
 - A worker whose transaction waits doesn't run ahead, even if its later ones could run.
-- A script names its job, and running it again resumes that job. So the same script never counts twice.
+- A script names its job, and running it again resumes that job. So the same script never counts twice,
+  unless its job was forgotten in between, which makes it a new job.
 - A log that has lost its end is refused until the user accepts the loss, since old totals would
   otherwise pass for current ones.
-- A job's name belongs to the exact text of its script, comments included. Another script with that
-  name is refused. A script with no transactions doesn't claim its name.
+- A job's name belongs to the exact text of its script, comments included, until the job is forgotten.
+  Another script with that name is refused. A script with no transactions doesn't claim its name.
 - A script with a bad line, or one that isn't UTF-8, is refused whole, before the store is opened.
 - Keys, labels and names are single printable words. A key or a label has no `;`, and a worker's
   name no `:`. N is a whole number of 64 bits, and may be negative, except in a `tally`.
@@ -63,19 +71,28 @@ None.
 - Printed reports stay in the log until it's next compacted. After that, the store has at most one report
   for each job whose last run failed. A run with nothing to commit compacts it too, if that's due.
 - A store from before reports were logged has none to repeat. Once a run has logged one, the program of
-  that time can't open the store. Nor can a program from before tallies, once one has been logged.
-- Only one `run` can use a store at a time, and a second fails without waiting for it. `show`, `jobs` and
-  `percentiles` work beside it, see whole phases with their pieces rejoined, and sync the store before
-  they print.
+  that time can't open the store. Nor can a program from before tallies, once one has been logged, or one
+  from before `forget`, once a job has been forgotten.
+- Only one `run` or `forget` can use a store at a time, and a second fails without waiting for it. `show`,
+  `jobs` and `percentiles` work beside it, see whole phases with their pieces rejoined, and sync the store
+  before they print.
+- `forget` names every job that it can't find. A job that's already forgotten is one of those, so repeating
+  a `forget` that was interrupted after it took effect exits with 2.
+- A `forget` that can't print a stored report forgets nothing. One that can't print its `is forgotten`
+  lines has forgotten all of its jobs. Both exit with 4.
+- A forgotten job stays in the log until it's next compacted. `forget` compacts it too, if that's due by
+  the default `--checkpoint`.
+- commits.count goes on counting a forgotten job's transactions, and counts each `forget` as one more. So a
+  log that has lost a `forget` is refused too, and accepting that loss brings its jobs back.
 - A log that's damaged, cut off or missing is refused if it lacks a transaction that the store's file
   commits.count has counted. Removing that file accepts the loss of the log's end, and running the jobs
   again then makes it good. Damage before the log's last batch, and a cut in its compacted part, are
   refused even without that file.
-- commits.count is written before each phase is reported, and synced before a job is reported complete.
-  A failure of either only prints a warning. After that, or a power cut during a job, it can be behind,
-  and a store from before it existed has none. Until the next `run`, losing the part of the log that it
-  hasn't counted looks like a crash. The same goes if the file itself is damaged or lost, or is
-  restored from the same old backup as the log.
-- A log that's refused is left as it is. Once its loss is accepted, the next `run` removes its broken
-  last batch, and keeps at most 256 KB of that in commits.torn.
-- Copy a store only while no `run` is using it, or the copy's commits.count may be ahead of its log.
+- commits.count is written before each phase is reported, and synced before a job is reported complete or
+  forgotten. A failure of either only prints a warning. After that, or a power cut during a job, it can be
+  behind, and a store from before it existed has none. Until the next `run` or `forget`, losing the part of
+  the log that it hasn't counted looks like a crash. The same goes if the file itself is damaged or lost,
+  or is restored from the same old backup as the log.
+- A log that's refused is left as it is. Once its loss is accepted, the next `run` or `forget` removes
+  its broken last batch, and keeps at most 256 KB of that in commits.torn.
+- Copy a store only while no `run` or `forget` is using it, or the copy's commits.count may be ahead of its log.
