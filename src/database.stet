@@ -11,8 +11,13 @@ const log_name = "commits"
 const records_per_checkpoint_batch = 4096
 
 // A log has one `created`, and then batches. A `printed` follows the batch of a job's final phase,
-// once its report has been printed.
-type Entry = created(keep: Keep) | batch(Batch) | printed(job: Text)
+// once its report has been printed. A checkpoint has an `unlisted` if any job has been forgotten.
+type Entry =
+  | created(keep: Keep)
+  | batch(Batch)
+  | printed(job: Text)
+  | forgotten(jobs: Set<Text>)
+  | unlisted(transactions: Size)
 
 Entry is Bytes { is_saved = true }
 
@@ -30,6 +35,14 @@ fn replay(edit replayed: Store?, record: [u8]) -> Bool {
     :printed(job) => {
       edit store = replayed else return false
       store.forget_report(job)
+    }
+    :forgotten(jobs) => {
+      edit store = replayed else return false
+      store.forget_jobs(jobs)
+    }
+    :unlisted(transactions) => {
+      edit store = replayed else return false
+      store.add_unlisted(transactions)
     }
   }
 
@@ -129,12 +142,20 @@ pub fn Database.forget_report(edit self, job: Str, is_final: Bool) {
   @store.forget_report(job)
 }
 
+// The jobs go in one entry, so that a crash can't forget only some of them.
+pub fn Database.forget_jobs(edit self, names: Set<Text>) {
+  @log.append(bytes.encode(Entry.forgotten(names)))
+  @store.forget_jobs(names)
+  @watermark.set(@store.committed)
+}
+
 // Call this after dropping a report, or the checkpoint keeps a copy of it.
 pub fn Database.checkpoint_if_due(edit self) {
   claim identical(@store, old @store)
 
   @log.checkpoint_if_due(put => {
     put(bytes.encode(Entry.created(@store.keep)))
+    if @store.unlisted > 0 { put(bytes.encode(Entry.unlisted(@store.unlisted))) }
     @store.dump(records_per_checkpoint_batch, part => put(bytes.encode(Entry.batch(part))))
   })
 }

@@ -1,4 +1,5 @@
 import system { FakeDisk }
+import ./stores { Job }
 
 with Fs, Disk, FileInfo, FileControl = FakeDisk.new()
 
@@ -46,9 +47,37 @@ test "a batch that can't be logged isn't applied" {
   expect read("db") == database.store
 }
 
+fn open_with_two_jobs() -> Database {
+  var database = open("db", 3)
+  job = Job { digest: [7; 32], total: 9, committed: Map.of_pairs([("ann", 4)]) }
+  database.commit(Batch { jobs: [("first", job), ("second", job)] })
+  database
+}
+
+test "a job stays forgotten, and its transactions stay counted, in the log and in a checkpoint" {
+  var database = open_with_two_jobs()
+  database.forget_jobs(Set.of<Text>(["first"]))
+  expect database.store.jobs.keys() == ["second"] and database.store.committed == 9
+  expect read("db") == database.store
+
+  database.set_checkpoint_size(0)
+  database.checkpoint_if_due()
+  wal.read("db", log_name, record => not record.contains("first"))
+  expect read("db") == database.store
+}
+
+test "a job isn't forgotten if that can't be logged" {
+  var database = open_with_two_jobs()
+  Disk.write_at.answer_next(:failed(:full))
+  expect database.forget_jobs(Set.of<Text>(["first"])) fails error.Error { .. }
+  expect database.store.jobs.size == 2 and read("db") == database.store
+}
+
 test "a log begins with its one `created`, and holds nothing unknown" {
   var replayed: Store? = none
   expect not replay(edit replayed, bytes.encode(Entry.batch(Batch {})))
+  expect not replay(edit replayed, bytes.encode(Entry.forgotten(Set())))
+  expect not replay(edit replayed, bytes.encode(Entry.unlisted(1)))
   expect replay(edit replayed, bytes.encode(Entry.created(3)))
   expect not replay(edit replayed, bytes.encode(Entry.created(3)))
   expect not replay(edit replayed, "junk")

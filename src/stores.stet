@@ -1,5 +1,5 @@
-// What a store holds. It changes only by whole batches, in the same way whether a batch has just
-// been committed or is being replayed after a crash.
+// What a store holds. It changes only by whole batches and by forgetting, in the same way whether a
+// change has just been committed or is being replayed after a crash.
 import bytes { Bytes }
 import ./records { Piece, Record }
 import ./tallies { Tally }
@@ -48,9 +48,12 @@ pub type Store {
   pub readonly keep: Keep,
   pub readonly records: Map<Text, Record> = Map(),
   pub readonly jobs: Map<Text, Job> = Map(),
-  pub readonly committed: Size = 0,  // This counts the transactions of all the jobs.
+  // This counts every transaction that was ever committed, so a watermark can rely on it to grow.
+  pub readonly committed: Size = 0,
+  // These are the ones that no job has: those of forgotten jobs, and one for each `forget_jobs`.
+  pub readonly unlisted: Size = 0,
 }
-  claim @committed == @jobs.values().sum(job => job.committed.values().sum())
+  claim @committed == @unlisted + @jobs.values().sum(job => job.committed.values().sum())
 
 pub fn Store.new(keep: Keep) -> Store { Store { keep } }
 
@@ -73,6 +76,22 @@ pub fn Store.forget_report(edit self, job: Str) {
   claim @has_forgotten(job, old self)
 
   if edit @jobs.get(job) is some(found) { found.report = none }
+}
+
+// Drops these jobs, with their counts and reports. That counts as a transaction itself.
+pub fn Store.forget_jobs(edit self, names: Set<Text>) {
+  for name in names {
+    if @jobs.get(name) is some(job) { @unlisted += job.committed_count() }
+  }
+
+  @jobs.retain((name, _) => not names.has(name))
+  @unlisted += 1
+  @committed += 1
+}
+
+pub fn Store.add_unlisted(edit self, count: Size) {
+  @unlisted += count
+  @committed += count
 }
 
 // Returns the last value that the batch gives a key, before its pieces.
@@ -175,8 +194,8 @@ pub fn Store.apply(edit self, take batch: Batch) {
   }
 }
 
-// Passes `put` the batches that rebuild this store. They're small, so that a checkpoint doesn't
-// need a second copy of the store in memory.
+// Passes `put` the batches that rebuild this store's jobs and records. They're small, so that a
+// checkpoint doesn't need a second copy of the store in memory.
 pub fn Store.dump(self, records_per_batch: Size, put: fn(Batch)) {
   var batch = Batch { jobs: @jobs.map((name, job) => (copy name, copy job)) }
   for key, record in @records {

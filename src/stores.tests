@@ -22,6 +22,18 @@ test "a worker that a batch leaves out keeps its count" {
   expect store.jobs["monday"].committed_count() == 7 and store.committed == 7
 }
 
+test "the jobs that aren't forgotten keep their order, and the store's count goes on growing" {
+  var store = Store.new(3)
+  (_, job) = progress("ann", 2)
+  store.apply(Batch { jobs: ["a", "b", "c", "d", "e"].map(name => (copy name, copy job)) })
+  store.forget_jobs(Set.of<Text>(["c", "a"]))
+  expect store.jobs.keys() == ["b", "d", "e"] and store.committed == 11
+
+  store.apply(Batch { jobs: [("a", progress("bob", 1).1)] })
+  expect store.jobs.keys() == ["b", "d", "e", "a"] and store.committed == 12
+  expect store.jobs["a"].committed.keys() == ["bob"]
+}
+
 type BatchSize = Int where 1 <= it <= 3
 
 test "a dump rebuilds the store" (records: List<(Text, Record)>, size: BatchSize) {
