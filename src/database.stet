@@ -85,7 +85,18 @@ pub fn open(folder: Path, keep: Keep) -> Database {
   // Opening a log discards its broken end, so a log that's to be refused has to be found first.
   known = watermarks.read(folder)
   if known > 0 { _ = read_log(folder, known) }
+  recover(folder, keep, known)
+}
 
+// Recovers the store that's in the folder. If there's none, it writes nothing, and like `read` it
+// fails with :missing or returns none.
+pub fn open_existing(folder: Path) -> Database? {
+  known = watermarks.read(folder)
+  keep = (try read_log(folder, known)).keep
+  recover(folder, keep, known)
+}
+
+fn recover(folder: Path, keep: Keep, known: Size) -> Database {
   var replayed: Store? = none
   var log = wal.open_blocking(folder, log_name, record => replay(edit replayed, record))
 

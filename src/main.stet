@@ -33,6 +33,10 @@ type Command =
   // every record that has a tally is chosen
   | percentiles(store: cli.File, keys: List<Text>, PercentileOptions)
   | jobs(store: cli.File)  // print how much of each job is committed
+  // stop listing these jobs, and free their names. What they added to the records stays
+  | forget(store: cli.File, job: JobNames)
+
+type JobNames = List<Text> where it.size > 0
 
 data RunOptions {
   keep: Keep?,  // how many worst cases the lists of a new store keep, if not 10
@@ -163,13 +167,35 @@ fn run(folder: Path, script: Script, options: RunOptions) {
   print(reports.completion_line(script, committed))
 }
 
+fn no_store(folder: cli.File) -> Failure { :unusable("there's no store in {folder}") }
+
+// This is for a command that needs the store to exist already.
+fn lookup_failure(folder: cli.File, e: error.Error) -> Failure {
+  if e.cause is :missing or is_file_in_the_way(folder.path()) {
+    no_store(folder)
+  } else {
+    store_failure(e)
+  }
+}
+
 fn read_store(folder: cli.File) -> Store {
-  store = database.read(folder.path()) catch e {
-    if e.cause is not :missing and not is_file_in_the_way(folder.path()) { fail store_failure(e) }
-    none
+  store = database.read(folder.path()) catch e { fail lookup_failure(folder, e) }
+  store else fail no_store(folder)
+}
+
+fn forget(folder: cli.File, names: [Text]) {
+  opened = database.open_existing(folder.path()) catch e { fail lookup_failure(folder, e) }
+  var db = opened else fail no_store(folder)
+  jobs = Set.of(names)
+  unknown = jobs.keys().filter(job => not db.store.jobs.has(job))
+  if not unknown.is_empty() {
+    fail Failure.unusable("there's no job named {unknown.join(" or ")}")
   }
 
-  store else fail Failure.unusable("there's no store in {folder}")
+  db.forget_jobs(jobs) catch e { fail store_failure(e) }
+  db.checkpoint_if_due()
+  (take db).close()
+  print(reports.forgotten_lines(jobs))
 }
 
 fn show(store: Store, keys: [Text]) {
@@ -196,6 +222,7 @@ fn execute(command: Command) {
     :show(store, keys) => show(read_store(store), keys)
     :percentiles(store, keys, options) => percentiles(read_store(store), keys, options)
     :jobs(store) => print(reports.job_lines(read_store(store)))
+    :forget(store, names) => forget(store, names)
   }
 }
 

@@ -49,6 +49,10 @@ pub fn job_lines(store: Store) -> Text {
   text
 }
 
+pub fn forgotten_lines(jobs: Set<Text>) -> Text {
+  jobs.map(job => "job {job} is forgotten\n").join("")
+}
+
 fn explanation(split: Split) -> Text {
   match split.reason {
     :asked_for => "asked for"

@@ -41,12 +41,23 @@ expect_exit 0 "$PROGRAM" run db script
 expect_text out "joined phase: 1 committed earlier"
 expect_text out "ann, line 2: matches = 3"
 
+# Its name is free once it's forgotten, which happens even if that can't be printed.
+expect_exit 4 sh -c '"$PROGRAM" forget db full > /dev/full'
+expect_exit 0 "$PROGRAM" run db script
+expect_text out "job full is complete: 1 committed now, 0 earlier"
+expect_exit 2 "$PROGRAM" forget missing full
+test ! -e missing
+mkdir empty
+expect_exit 2 "$PROGRAM" forget empty full
+rmdir empty
+
 expect_exit 2 "$PROGRAM" show missing
 expect_text err "there's no store"
 
 expect_exit 0 "$PROGRAM" --help
 expect_text out usage
 expect_text out "tally KEY N"
+expect_text out "forget STORE JOB..."
 expect_exit 0 "$PROGRAM" percentiles --help
 for option in "--prefix TEXT" "--at P" "--over N"; do expect_text out "$option"; done
 expect_exit 0 "$PROGRAM" run --help

@@ -1,0 +1,141 @@
+// Forgetting jobs, through the real main on a simulated machine.
+import server/scenarios { CommandResult, read_file_bytes, run_command, start_command, write_file }
+import ./main
+import ./probes { log_files }
+
+const monday = """
+  job nightly
+  ann: add eu.n 1; tally eu.t 87; worst eu.slow 87 m1
+  bob: add eu.n 1; tally eu.t 95; worst eu.slow 95 m2
+  ann: add eu.n 1; tally eu.t 40
+  """
+
+const audit = "job audit\ncat: max us.peak 20; get eu.n"
+
+const tuesday = """
+  job nightly
+  ann: add eu.n 1; tally eu.t 1234
+  ann: get eu.n; get eu.t; get eu.slow; get us.peak
+  """
+
+const nightly_listed = "job nightly: 3 of 3 committed\n  ann: 2\n  bob: 1\n"
+const audit_listed = "job audit: 1 of 1 committed\n  cat: 1\n"
+
+fn with_tool(scene: fn()) {
+  scenarios.run(
+    main.main,
+    autostart: false,
+    files: [("mon", monday), ("audit", audit), ("tue", tuesday)],
+    scene,
+  )
+}
+
+// Returns what a command prints, and expects it to succeed.
+fn output_of(command: Str) -> Text {
+  ran = run_command(command)
+  expect ran.exit_code == 0
+  ran.stdout
+}
+
+fn with_two_jobs(scene: fn()) {
+  with_tool(() => {
+    expect output_of("run db mon")
+      == "joined phase: 3 committed\njob nightly is complete: 3 committed now, 0 earlier\n"
+    expect output_of("run db audit") == """
+      joined phase: 1 committed
+        cat, line 2: eu.n = 3
+      job audit is complete: 1 committed now, 0 earlier
+
+      """
+    scene()
+  })
+}
+
+fn failure(exit_code: Int, message: Str) -> CommandResult {
+  CommandResult { exit_code, stderr: "hotsplit: {message}\n" }
+}
+
+fn lose_output(command: Str) {
+  process = start_command(command)
+  process.close_output()
+  expect process.wait_for_exit(1m) == 4
+}
+
+test "a forgotten job's name is free again, and its records stay" with scenarios {
+  with_two_jobs(() => {
+    expect run_command("forget db nightly mars") == failure(2, "there's no job named mars")
+    expect output_of("forget db nightly nightly") == "job nightly is forgotten\n"
+    expect output_of("run db tue --checkpoint 0") == """
+      joined phase: 2 committed
+        ann, line 3: eu.n = 4
+        ann, line 3: eu.t = \{count 4, p50 87, p95 1234, p99 1234, max 1234}
+        ann, line 3: eu.slow = [95 m2, 87 m1]
+        ann, line 3: us.peak = 20
+      job nightly is complete: 2 committed now, 0 earlier
+
+      """
+    expect output_of("jobs db") == audit_listed + "job nightly: 2 of 2 committed\n  ann: 2\n"
+
+    before = (output_of("show db"), output_of("percentiles db"))
+    expect output_of("forget db nightly audit")
+      == "job nightly is forgotten\njob audit is forgotten\n"
+    expect output_of("jobs db") == ""
+    expect (output_of("show db"), output_of("percentiles db")) == before
+  })
+}
+
+test "the same script counts again once its job is forgotten" with scenarios {
+  with_two_jobs(() => {
+    _ = output_of("forget db nightly")
+    expect output_of("run db mon").ends_with("is complete: 3 committed now, 0 earlier\n")
+    expect output_of("show db eu.n") == "eu.n = 6\n"
+  })
+}
+
+test "each name that isn't listed is named, and no job is forgotten" with scenarios {
+  with_two_jobs(() => {
+    expect run_command("forget db mars audit Nightly mars")
+      == failure(2, "there's no job named mars or Nightly")
+    ran = run_command("forget db")
+    expect ran.exit_code == 2 and ran.stdout == ""
+    expect output_of("jobs db") == nightly_listed + audit_listed
+
+    _ = output_of("forget db audit")
+    expect run_command("forget db audit") == failure(2, "there's no job named audit")
+  })
+}
+
+test "a job whose name looks like an option is forgotten after --" with scenarios {
+  with_tool(() => {
+    write_file("dash", "job --help\nann: add k 1")
+    _ = output_of("run db dash")
+    expect output_of("forget db -- --help") == "job --help is forgotten\n"
+  })
+}
+
+test "forget never creates a store" with scenarios {
+  path = each("new", "new/db", "other", "mon", "mon/db")
+  with_tool(() => {
+    write_file("other/notes", "")
+    expect run_command("forget {path} nightly") == failure(2, "there's no store in {path}")
+    for ending in ["0", "1", "count"] { expect read_file_bytes("{path}/commits.{ending}") is none }
+  })
+}
+
+test "nor does it finish one whose creation was interrupted" with scenarios {
+  call = each(1..=2)
+  with_tool(() => {
+    _ = simulate(replay: "crash(Disk.write_at, {call})", () => run_command("run db mon"))
+    before = log_files.map(path => read_file_bytes(path))
+    expect run_command("forget db nightly") == failure(2, "there's no store in db")
+    expect log_files.map(path => read_file_bytes(path)) == before
+    _ = output_of("run db mon --keep 3")
+  })
+}
+
+test "a job is forgotten even if the line that says so is lost" with scenarios {
+  with_two_jobs(() => {
+    lose_output("forget db nightly")
+    expect output_of("jobs db") == audit_listed
+  })
+}
