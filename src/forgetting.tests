@@ -139,3 +139,59 @@ test "a job is forgotten even if the line that says so is lost" with scenarios {
     expect output_of("jobs db") == audit_listed
   })
 }
+
+// This leaves `watch` unfinished and `audit` finished, each with a report that wasn't printed.
+fn with_lost_reports(scene: fn()) {
+  with_tool(() => {
+    _ = output_of("run db mon")
+    write_file("watch", "job watch\nann: add hot 1; get eu.n\nann: get hot")
+    lose_output("run db watch --split add:hot")
+    lose_output("run db audit")
+    scene()
+  })
+}
+
+const watch_report = """
+  split phase: 1 committed earlier
+    split hot for add (asked for), rejoined 1 update in 1 piece
+    ann, line 2: eu.n = 3
+    ann, line 3: waits for hot
+
+  """
+
+const audit_report = "joined phase: 1 committed earlier\n  cat, line 2: eu.n = 3\n"
+
+test "a report that was lost is printed before its job is forgotten, and never by a new job"
+    with scenarios {
+  with_lost_reports(() => {
+    expect output_of("forget db audit nightly watch audit")
+      == "last report of job audit:\n{audit_report}last report of job watch:\n{watch_report}"
+        + "job audit is forgotten\njob nightly is forgotten\njob watch is forgotten\n"
+    expect output_of("run db watch") == """
+      joined phase: 2 committed
+        ann, line 2: eu.n = 3
+        ann, line 3: hot = 2
+      job watch is complete: 2 committed now, 0 earlier
+
+      """
+  })
+}
+
+test "a forget that's refused, or can't print a report, keeps every job and report" with scenarios {
+  with_lost_reports(() => {
+    before = output_of("jobs db")
+    expect run_command("forget db watch mars") == failure(2, "there's no job named mars")
+    lose_output("forget db nightly watch")
+    expect output_of("jobs db") == before
+    expect output_of("run db watch").starts_with(watch_report)
+  })
+}
+
+test "a job that isn't forgotten keeps its report, and resumes" with scenarios {
+  with_lost_reports(() => {
+    expect output_of("forget db nightly") == "job nightly is forgotten\n"
+    expect output_of("run db audit --checkpoint 0").starts_with(audit_report)
+    ran = output_of("run db watch")
+    expect ran.starts_with(watch_report) and ran.ends_with("1 committed now, 1 earlier\n")
+  })
+}

@@ -33,7 +33,8 @@ type Command =
   // every record that has a tally is chosen
   | percentiles(store: cli.File, keys: List<Text>, PercentileOptions)
   | jobs(store: cli.File)  // print how much of each job is committed
-  // stop listing these jobs, and free their names. What they added to the records stays
+  // stop listing these jobs, and free their names. What they added to the records stays. If a job's
+  // last run was interrupted, its last report is printed first
   | forget(store: cli.File, job: JobNames)
 
 type JobNames = List<Text> where it.size > 0
@@ -190,6 +191,11 @@ fn forget(folder: cli.File, names: [Text]) {
   unknown = jobs.keys().filter(job => not db.store.jobs.has(job))
   if not unknown.is_empty() {
     fail Failure.unusable("there's no job named {unknown.join(" or ")}")
+  }
+
+  // No later run could print these.
+  for job in jobs {
+    if db.store.report(job) is some(report) { print(reports.last_report_lines(job, report)) }
   }
 
   db.forget_jobs(jobs) catch e { fail store_failure(e) }

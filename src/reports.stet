@@ -107,6 +107,11 @@ pub fn earlier_phase_lines(lines: Str) -> Text {
   "{first} earlier\n{rest}"
 }
 
+// A report doesn't say whose it is, and one `forget` may print those of several jobs.
+pub fn last_report_lines(job: Str, report: Str) -> Text {
+  "last report of job {job}:\n{earlier_phase_lines(report)}"
+}
+
 pub fn completion_line(script: Script, committed_now: Int) -> Text {
   earlier = script.transaction_count() - committed_now
   "job {script.job} is complete: {committed_now} committed now, {earlier} earlier\n"
