@@ -1,7 +1,11 @@
 // Forgetting jobs, through the real main on a simulated machine.
-import server/scenarios { CommandResult, read_file_bytes, run_command, start_command, write_file }
+import sim { Sim }
+import server/scenarios {
+  CommandResult, check_all_or_nothing, check_concurrent, power_loss, read_file_bytes, remove_file,
+  run_command, start_command, write_file,
+}
 import ./main
-import ./probes { log_files }
+import ./probes { log_files, read_log }
 
 const monday = """
   job nightly
@@ -193,5 +197,94 @@ test "a job that isn't forgotten keeps its report, and resumes" with scenarios {
     expect output_of("run db audit --checkpoint 0").starts_with(audit_report)
     ran = output_of("run db watch")
     expect ran.starts_with(watch_report) and ran.ends_with("1 committed now, 1 earlier\n")
+  })
+}
+
+test "whatever fails, a forget drops all of its jobs or none, and loses no report or record"
+    with scenarios {
+  set_time_limit(120s)
+  with_lost_reports(() => {
+    (jobs, records) = (output_of("jobs db"), output_of("show db"))
+    ran = simulate(() => run_command("forget db watch nightly"))
+    if not Sim.has_faults() { expect ran.exit_code == 0 }
+    if each(false, true) { power_loss() }
+
+    left = output_of("jobs db")
+    if left == jobs {
+      expect ran.exit_code != 0 and not ran.stdout.contains("is forgotten")
+      expect output_of("forget db watch nightly").contains(watch_report)
+    } else {
+      expect left == audit_listed and ran.stdout.contains(watch_report)
+    }
+
+    power_loss()
+    expect output_of("jobs db") == audit_listed and output_of("show db") == records
+    expect output_of("run db audit").starts_with(audit_report)
+  })
+}
+
+test "a forget is all or nothing even if its recovery fails too" with scenarios {
+  set_time_limit(120s)
+  with_two_jobs(() => {
+    check_all_or_nothing("forget db audit nightly", reads: ["jobs db", "show db"])
+  })
+}
+
+test "whatever fails as a name is used again and the log compacted, the old job stays forgotten"
+    with scenarios {
+  set_time_limit(120s)
+  with_two_jobs(() => {
+    _ = output_of("forget db nightly")
+    _ = simulate(() => run_command("run db tue --checkpoint 0"))
+    if each(false, true) { power_loss() }
+    expect not output_of("jobs db").contains("bob")
+
+    _ = output_of("run db tue")
+    expect output_of("jobs db") == audit_listed + "job nightly: 2 of 2 committed\n  ann: 2\n"
+    expect output_of("show db eu.n") == "eu.n = 4\n"
+  })
+}
+
+test "a forget beside another command acts as if one of them came first" with scenarios {
+  set_time_limit(120s)
+  other = each("forget db nightly", "run db mon", "run db tue --checkpoint 0", "jobs db")
+  commands: List<Text> = ["forget db nightly audit", other]
+  first = each(0, 1)
+  with_two_jobs(() => {
+    check_concurrent(commands[first], commands[1 - first], reads: ["jobs db", "show db"], busy: [
+      "in use",
+    ])
+  })
+}
+
+test "a log that has lost a forget is refused and left alone, until the loss is accepted"
+    with scenarios {
+  with_two_jobs(() => {
+    before = log_files.map(path => read_log(path))
+    _ = output_of("forget db nightly")
+    if each(false, true) { power_loss() }
+    for at, path in log_files { write_file(path, before[at]) }
+    for command in ["jobs db", "forget db audit", "run db tue"] {
+      expect run_command(command) == failure(
+        3,
+        "the log is damaged: it has 4 of the 5 transactions that were committed. To go on without the rest, remove db/commits.count",
+      )
+    }
+
+    expect log_files.map(path => read_log(path)) == before
+    remove_file("db/commits.count")
+    expect output_of("jobs db") == nightly_listed + audit_listed
+  })
+}
+
+test "a store whose jobs are all forgotten still notices the loss of its log" with scenarios {
+  with_two_jobs(() => {
+    _ = output_of("forget db nightly audit")
+    _ = output_of("run db tue --checkpoint 0")
+    expect log_files.all(path => not read_log(path).contains("audit"))
+    _ = output_of("forget db nightly")
+    for path in log_files { remove_file(path) }
+    ran = run_command("forget db nightly")
+    expect ran.exit_code == 3 and ran.stderr.contains("it has 0 of the 8 transactions")
   })
 }

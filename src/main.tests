@@ -125,7 +125,7 @@ test "a damaged log is refused, and left as it is" with scenarios {
     var log = read_file_bytes("db/commits.0") else panic("a new store's log is commits.0")
     log[log.find_bytes("eu.matches") else panic("the first batch has this key")] = 'E'
     write_file("db/commits.0", log)
-    for command in ["show db", "jobs db", "percentiles db", "run db monday"] {
+    for command in ["show db", "jobs db", "percentiles db", "run db monday", "forget db monday"] {
       expect is_refused_as_damaged(command)
     }
 
