@@ -288,3 +288,80 @@ test "a store whose jobs are all forgotten still notices the loss of its log" wi
     expect ran.exit_code == 3 and ran.stderr.contains("it has 0 of the 8 transactions")
   })
 }
+
+type Name = a | b | c | d
+type Names = List<Name> where 1 <= it.size <= 3
+
+// A job has a transaction for each of its two phases, and `begin` loses the first one's report.
+type Event = finish(Name) | begin(Name) | forget(Names) | cut_power
+type Events = List<Event> where it.size <= 12
+
+// This is a slow model of what `jobs` lists. A job that has committed just one has a report to
+// print.
+data Ledger { jobs: List<(Name, Int)> = [], total: Int = 0 }
+
+fn Ledger.committed(self, name: Name) -> Int { @jobs.first_where(job => job.0 == name)?.1 else 0 }
+
+fn Ledger.advance(edit self, name: Name, count: Int) {
+  @total += count - @committed(name)
+  if @jobs.find_where(job => job.0 == name) is some(at) {
+    @jobs[at].1 = count
+  } else {
+    @jobs.push((name, count))
+  }
+}
+
+fn Ledger.forget(edit self, names: [Name]) -> (Int, Text) {
+  if names.any(name => @committed(name) == 0) { return (2, "") }
+  var reports = "", lines = ""
+  for name in names {
+    if @committed(name) == 1 {
+      reports.add("last report of job {name.name}:\njoined phase: 1 committed earlier\n")
+    }
+
+    if @committed(name) > 0 { lines.add("job {name.name} is forgotten\n") }
+    @jobs.retain(job => job.0 != name)
+  }
+
+  (0, reports + lines)
+}
+
+fn Ledger.listing(self) -> Text {
+  @jobs.map(((name, count)) => "job {name.name}: {count} of 2 committed\n  ann: {count}\n").join("")
+}
+
+test "however jobs are run, interrupted and forgotten, the list and the total are the model's" (
+  events: Events,
+  compacts: Bool,
+) with scenarios {
+  set_time_limit(120s)
+  options = if compacts { "--phase 1 --checkpoint 0" } else { "--phase 1" }
+  with_tool(() => {
+    for name in Name.all {
+      write_file(name.name, "job {name.name}\nann: add k 1\nann: add k 1")
+    }
+
+    var ledger = Ledger {}
+    start: List<Event> = [:finish(:c), :begin(:a), :finish(:b)]
+    for event in start + events {
+      match event {
+        :finish(name) => {
+          _ = output_of("run db {name.name} {options}")
+          ledger.advance(name, 2)
+        }
+        :begin(name) => {
+          lose_output("run db {name.name} {options}")
+          if ledger.committed(name) == 0 { ledger.advance(name, 1) }
+        }
+        :forget(names) => {
+          ran = run_command("forget db {names.map(name => copy name.name).join(" ")}")
+          expect (ran.exit_code, ran.stdout) == ledger.forget(names)
+        }
+        :cut_power => power_loss()
+      }
+
+      expect output_of("jobs db") == ledger.listing()
+      expect output_of("show db") == "k = {ledger.total}\n"
+    }
+  })
+}

@@ -162,9 +162,40 @@ def test_kills_lose_and_repeat_nothing():
     assert output_of(*command).count("\n") == 1, "a finished job printed a report"
 
 
+def test_a_day_of_jobs_is_forgotten():
+    names = [f"job-{n}" for n in range(288)]
+    for name in names:
+        pathlib.Path("five").write_text(f"job {name}\n" + "".join(f"w{n}: add k 1; tally k {n}\n" for n in range(16)))
+        output_of("run", "day", "five")
+    listed, records = output_of("jobs", "day").splitlines(), output_of("show", "day")
+    assert len(listed) == 4896
+    assert output_of("forget", "day", *names[:-3]) == "".join(f"job {name} is forgotten\n" for name in names[:-3])
+    assert output_of("jobs", "day").splitlines() == listed[-3 * 17 :]
+    assert output_of("show", "day") == records
+
+
+def test_forget_gives_way_to_a_run_and_then_prints_and_compacts_its_report():
+    reads = 300_000
+    pathlib.Path("reads").write_text("job reads\n" + "ann: get k\n" * reads)
+
+    # Its one report is far more than a pipe holds, so it has the store until it's killed.
+    with subprocess.Popen([PROGRAM, "run", "held", "reads", "--phase", str(reads)], stdout=subprocess.PIPE) as process:
+        process.stdout.readline()
+        refused = subprocess.run([PROGRAM, "forget", "held", "reads"], capture_output=True, text=True)
+        process.kill()
+    assert (refused.returncode, refused.stdout) == (3, "") and "in use" in refused.stderr
+
+    printed = output_of("forget", "held", "reads")
+    assert printed.count(": k = none\n") == reads and printed.endswith("\njob reads is forgotten\n")
+    assert output_of("jobs", "held") == ""
+    assert sum(path.stat().st_size for path in pathlib.Path("held").iterdir()) < 100_000, "the report was kept"
+
+
 write_script()
 test_contested_records_are_split()
 test_a_job_of_many_short_workers_is_split()
 test_the_widest_tally_is_split_and_stays_small()
 test_nothing_is_split_without_sampling()
 test_kills_lose_and_repeat_nothing()
+test_a_day_of_jobs_is_forgotten()
+test_forget_gives_way_to_a_run_and_then_prints_and_compacts_its_report()
