@@ -91,6 +91,12 @@ pub fn open(folder: Path, keep: Keep) -> Database {
 // Recovers the store that's in the folder. If there's none, it writes nothing, and like `read` it
 // fails with :missing or returns none.
 pub fn open_existing(folder: Path) -> Database? {
+  claim before wal.open_blocking(_, _, _) { read_log returned some(_) }
+  claim if succeeds and result is some(database) {
+    wal.BlockingLog.is_ok returned true
+      and any watermarks.read(_) returned known { database.store.committed >= known }
+  }
+
   known = watermarks.read(folder)
   keep = (try read_log(folder, known)).keep
   recover(folder, keep, known)
@@ -155,6 +161,17 @@ pub fn Database.forget_report(edit self, job: Str, is_final: Bool) {
 
 // The jobs go in one entry, so that a crash can't forget only some of them.
 pub fn Database.forget_jobs(edit self, names: Set<Text>) {
+  claim wal.BlockingLog.append.calls.size <= 1
+  claim if succeeds {
+    wal.BlockingLog.append(_, bytes.encode(Entry.forgotten(names))) returned _
+      and @store.has_forgotten_jobs(names, old @store)
+  } else {
+    identical(@store, old @store)
+  }
+
+  claim identical(@store.records, old @store.records)
+  claim before watermarks.Writer.set(_, _) { wal.BlockingLog.append returned _ }
+
   @log.append(bytes.encode(Entry.forgotten(names)))
   @store.forget_jobs(names)
   @watermark.set(@store.committed)

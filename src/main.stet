@@ -185,6 +185,29 @@ fn read_store(folder: cli.File) -> Store {
 }
 
 fn forget(folder: cli.File, names: [Text]) {
+  // It forgets just the jobs that were named, all at once, and only if the store has each of them.
+  claim Database.forget_jobs.calls.size <= 1
+  claim before Database.forget_jobs(db, jobs) {
+    every job: Text { jobs.has(job) == names.has(job) }
+      and every job in names { db.store.jobs.has(job) }
+  }
+
+  // No report goes with its job unless it has been printed.
+  claim before Database.forget_jobs(db, jobs) {
+    every job in jobs {
+      if db.store.report(job) is some(report) {
+        print(reports.last_report_lines(job, report)) returned _
+      }
+    }
+  }
+
+  // It prints nothing but those reports until the jobs are forgotten.
+  claim before print(text) {
+    Database.forget_jobs returned _ or last reports.last_report_lines returned text
+  }
+
+  claim if succeeds { Database.forget_jobs returned _ }
+
   opened = database.open_existing(folder.path()) catch e { fail lookup_failure(folder, e) }
   var db = opened else fail no_store(folder)
   jobs = Set.of(names)

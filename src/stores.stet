@@ -78,13 +78,35 @@ pub fn Store.forget_report(edit self, job: Str) {
   if edit @jobs.get(job) is some(found) { found.report = none }
 }
 
+// Says that just these jobs are gone, and that the others are as they were, in the same order.
+pub spec fn Store.has_forgotten_jobs(self, names: Set<Text>, earlier: Store) -> Bool {
+  identical(@jobs.entry_list(), earlier.jobs.entry_list().filter(job => not names.has(job.key)))
+}
+
+proof fn forgotten_and_kept(jobs: [MapEntry<Text, Job>], names: Set<Text>) {
+  claim jobs.sum(job => if names.has(job.key) { job.value.committed.values().sum() } else { 0 })
+      + jobs.filter(job => not names.has(job.key)).sum(job => job.value.committed.values().sum())
+    == jobs.sum(job => job.value.committed.values().sum())
+}
+
 // Drops these jobs, with their counts and reports. That counts as a transaction itself.
 pub fn Store.forget_jobs(edit self, names: Set<Text>) {
-  for name in names {
-    if @jobs.get(name) is some(job) { @unlisted += job.committed_count() }
-  }
+  claim @has_forgotten_jobs(names, old self)
+  claim every name in names { not @jobs.has(name) }
+  claim identical(@records, old @records) and @keep == old @keep
+  claim @committed == old @committed + 1
 
+  spec earlier = @jobs.entry_list()
+  proof forgotten_and_kept(earlier, names)
+  prove @committed == @unlisted + earlier.sum(job => job.value.committed.values().sum())
+  counts = @jobs.map((name, job) => if names.has(name) { job.committed_count() } else { 0 })
+  prove counts.sum()
+    == earlier.sum(job => if names.has(job.key) { job.value.committed.values().sum() } else { 0 })
+  @unlisted += counts.sum()
   @jobs.retain((name, _) => not names.has(name))
+  prove identical(@jobs.entry_list(), earlier.filter(job => not names.has(job.key)))
+  prove @jobs.values().sum(job => job.committed.values().sum())
+    == @jobs.entry_list().sum(job => job.value.committed.values().sum())
   @unlisted += 1
   @committed += 1
 }
@@ -146,7 +168,7 @@ pub spec fn Store.has_reports_of(self, batch: Batch, earlier: Store) -> Bool {
 }
 
 pub fn Store.apply(edit self, take batch: Batch) {
-  claim @keep == old @keep
+  claim @keep == old @keep and @unlisted == old @unlisted
   claim @has_records_of(old batch, old self)
   claim @has_progress_of(old batch, old self)
   claim @has_reports_of(old batch, old self)
