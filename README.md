@@ -60,9 +60,10 @@ short to reach `--threshold`.
 | `show STORE [KEY...]` | Prints these records, or all of them in order. |
 | `percentiles STORE [KEY...]` | Prints these records' tallies, or all of them, and then pools them. See [Percentiles](#percentiles). |
 | `jobs STORE` | Prints how many transactions each job and each of its workers has committed. |
+| `forget STORE JOB...` | Stops listing these jobs, and frees their names. See [Forgetting jobs](#forgetting-jobs). |
 
 The exit code is 1 for a script or a `--keep` that's refused, 2 for a wrong argument or a missing
-script or store, 3 if the store fails, is damaged or is in use, and 4 if output was lost.
+script, store or job, 3 if the store fails, is damaged or is in use, and 4 if output was lost.
 
 If a run fails or is killed, the job's next run first prints the report of the last phase that was
 committed, unless the store knows that it was printed. That report has the readings of its own time, and
@@ -131,6 +132,34 @@ that has a tally is chosen. A record is listed and pooled once, however often it
 All three can be repeated, and each `--at` and `--over` is printed in the order given. A wrong P or N
 exits with 2.
 
+## Forgetting jobs
+
+`forget` drops the jobs that you're done with, and prints a line for each, once and in the order given.
+
+    $ tmp/main forget data monday busy
+    job monday is forgotten
+    job busy is forgotten
+
+`jobs` no longer lists them, and what they added to the records stays. A script with a forgotten name is
+a new job, which runs from its first line and is listed last. That goes for the same script too, so to
+finish an interrupted job without counting any of it twice, run it again before you forget it.
+
+If any name isn't one that `jobs` lists, it forgets none of them, and exits with 2. It never creates a
+store. Once a job is reported forgotten, no kill or power cut brings it back, and an interrupted `forget`
+has forgotten all of its jobs or none. Put `--` before a name that begins with a dash.
+
+If a job's last run failed or was killed, the store may have a report that its next run would have
+printed. `forget` prints such reports first, so that no reading or split is lost.
+
+    $ tmp/main run third examples/monday.txt --split add:eu.matches > /dev/full
+    hotsplit: output was lost: standard output: the disk is full
+    $ tmp/main forget third monday
+    last report of job monday:
+    split phase: 3 committed earlier
+      split eu.matches for add (asked for), rejoined 3 updates in 2 pieces
+      cat, line 7: waits for eu.matches
+    job monday is forgotten
+
 ## What's proved
 
 These are about the code that runs, except where they name src/laws.stet. They take for granted that
@@ -164,6 +193,11 @@ running the workers on several cores gives each one's own result, in order.
   another. A run drops a report only after printing it, and succeeds only once its job has none left.
   Dropping one changes no record, no count and no other job's report. It stops at the store in memory:
   that the log and a checkpoint give the report back after a failure is only tested.
+- **Forgetting drops just the jobs that were named.** It changes no record, and the other jobs keep their
+  counts, reports and order. It happens only if the store has every one of the names, only after their
+  stored reports have been printed, and only after the log has accepted one entry that names them all.
+  Until then, `forget` prints nothing but reports. It stops at the store in memory: that the log and a
+  checkpoint give back the same is only tested. So are the wording, and that good names aren't refused.
 - Until its job is complete, a run prints nothing but that job's stored report, marked if an earlier run
   committed it. The mark's wording is only tested.
 - Reading a store for `show`, `percentiles` or `jobs` succeeds only if it has synced the store.
@@ -181,8 +215,9 @@ running the workers on several cores gives each one's own result, in order.
 
 Every command refuses a log that has fewer transactions than the store's file commits.count says were
 committed, and exits with 3. NOTES.md has the limits of that. It's proved that opening or reading a
-store fails if it has fewer than the count that was read, and that a commit updates the file only after
-the log. That the right count is written and read back is only tested.
+store fails if it has fewer than the count that was read, that forgetting jobs adds one to the count, and
+that a commit or a `forget` updates the file only after the log. That the right count is written and read
+back is only tested.
 
 Overflow of a record's 128-bit number stops the program. It would take 2^64 additions. So does
 overflow of a tally's count, or a pool's, which would take 2^63 delays.
@@ -205,6 +240,9 @@ overflow of a tally's count, or a pool's, which would take 2^63 delays.
 - That the figures are the model's, however the delays are divided among jobs, workers, pieces and records
   (src/percentiles.tests). That older stores open and keep their unprinted reports, and that a record
   without a tally is logged just as it was before there were any.
+- That `forget` is all or nothing, and lasts once it's reported, with a fault at each file operation and
+  beside other commands. That it creates no store. That drawn sequences of runs, lost output, forgets and
+  power cuts leave the jobs that a model has (src/forgetting.tests).
 - Sampling, the choice of what to split, `--checkpoint`, parsing, and two commands at once.
 
 ## Speed
@@ -219,3 +257,6 @@ prints 150 MB of readings takes 1.7 s, of which about 0.5 s is for logging them.
 A tally has a count for each rounded delay that it has seen, and there are about 15,000 of those in all.
 Two million delays in one record take 0.5 s, or 1.2 s if they're of every size. A `get` takes time in
 proportion to the tally's counts, up to 70 µs. `percentiles` takes 1.3 s for a million records.
+
+One `forget` of 3,000 jobs takes 0.02 s. Name many jobs at once if you can: until the log is next compacted,
+each `forget` adds about 0.01 ms per thousand jobs in the store to every reading of it.
