@@ -162,54 +162,64 @@ printed. `forget` prints such reports first, so that no reading or split is lost
 
 ## What's proved
 
-These are about the code that runs, except where they name src/laws.stet. They take for granted that
-running the workers on several cores gives each one's own result, in order.
+These rules are proved of the code that runs, except where they name src/laws.stet. They share four gaps:
 
-- **Rejoining is exact.** After a phase commits, each split record in the store is what applying each
-  update of the transactions committed in that phase, once, would have made it. The proof follows the
-  updates into the workers' pieces, the batch and the store (`run_phase` in src/engine.stet). The order
-  of updates of one kind makes no difference (src/laws.stet). It stops at the store in memory: that
-  the log, a checkpoint and `show` give back the same is only tested.
-- `add` and `max` compute the sum and the maximum, and a list keeps exactly the worst cases.
-- **A tally's figures are right.** Counting a delay, or merging two tallies, gives the tally of just
-  those delays, in whatever order. For such a tally, the count, the max and each count over a target are
-  exact, and a percentile follows the rule above, so it's never below the true delay or more than 1% above
-  it. That holds up to the 64-bit limit. Reading P and N, and printing the right figure under each name,
-  are only tested.
+- They stop at the store in memory. That the log, a checkpoint and `show` give back the same, even after
+  a kill or a power cut, is only tested.
+- For a record that isn't split, it's proved that a worker sends it each update once, in the script's order.
+  That the update is applied and stored is only tested. Most records are never split.
+- The text that's printed is only tested. That includes a report having each `get`'s reading, and still
+  having its lines when a later `run` or `forget` prints it.
+- That good scripts and names are accepted, and that a run ends, are only tested.
+
+They also take for granted that running the workers on several cores gives each one's own result, in order.
+
+**Records**
+
+- **Rejoining is exact.** After a phase commits, each split record is what applying each of that phase's
+  committed updates once would have made it (`run_phase` in src/engine.stet). The order of updates of one
+  kind makes no difference (src/laws.stet).
+- `add` and `max` compute the sum and the maximum, and a list keeps exactly the worst cases. That it keeps
+  as many as `--keep` says is only tested.
+- **A tally's figures are right.** Counting a delay, or merging two tallies, gives the tally of just those
+  delays, in any order. Its count, its max and each count over a target are exact. A percentile follows
+  the rule above, so it's never below the true delay or more than 1% above it. All that holds up to the
+  64-bit limit. Reading P and N, and putting the right figure under each name, are only tested.
 - `percentiles` chooses just the records that it should, each once and in byte order. Pooling records gives
   the tally of all their delays. That the command lists and pools the ones that it chose is only tested.
-- **Progress is exact.** The same commit stores how far each worker has got, a resumed job starts from
-  the stored counts, and a run succeeds only once they cover the whole script.
-- **Split records are left alone.** A worker never reads or updates the shared copy of a split record,
-  and its pieces are all of the kind that their records are split for. When the phase ends, the shared
-  copy has the rejoined value.
-- A worker sends each update of any other record to its shared copy once, in the script's order. That
-  the copy applies it, that its new value is logged, and what a `get` prints, are only tested.
-- A worker stops short of its turn only at a transaction that has to wait, and then notes that line and
-  a record that it waits for. Nothing waits in a joined phase, and a run never has two split phases in
-  a row.
-- A commit rejoins its pieces and stores its report only after the log has accepted that same batch.
-- **A report is kept until it's printed.** Each commit stores its phase's report, and never in place of
-  another. A run drops a report only after printing it, and succeeds only once its job has none left.
-  Dropping one changes no record, no count and no other job's report. It stops at the store in memory:
-  that the log and a checkpoint give the report back after a failure is only tested.
+
+**Phases**
+
+- **Split records are left alone.** While a record is split, no worker reads or updates its shared copy,
+  and its pieces are all of one kind. When the phase ends, the shared copy has the rejoined value.
+- A worker stops short of its turn only at a transaction that has to wait, and notes that line and a record
+  that it waits for. Nothing waits in a joined phase, and a run never has two split phases in a row.
+- A phase's pieces are rejoined, and its report is stored, only after the log has accepted that phase.
+- **A job resumes where it stopped.** Each commit stores how far each worker has got, and a resumed job
+  starts from those counts. A run succeeds only once they cover the whole script.
+- `--phase`, `--sample` and `--threshold` are taken as given, and the default `--phase` is at most 10,000.
+  With sampling on and at least 10,000 transactions left, that default is less than the longest worker has
+  left, unless none has more than one. That it's a sixteenth, and that the phases obey these settings, are
+  only tested.
+
+**Reports**
+
+- **Splits are reported.** A run that succeeds has printed one report for each commit, with a line for
+  every split. That it describes the phase that ran, with the right reasons and numbers, is only tested.
+- **A report is kept until it's printed.** Each commit stores its report, and never in place of another.
+  A run drops a report only after printing it, and succeeds only once its job has none left. Dropping one
+  changes no record, no count and no other job's report.
+- Until its job is complete, a run prints nothing but that job's reports. That a repeat says `earlier` is
+  only tested.
+
+**Other commands**
+
 - **Forgetting drops just the jobs that were named.** It changes no record, and the other jobs keep their
-  counts, reports and order. It happens only if the store has every one of the names, only after their
-  stored reports have been printed, and only after the log has accepted one entry that names them all.
-  Until then, `forget` prints nothing but reports. It stops at the store in memory: that the log and a
-  checkpoint give back the same is only tested. So are the wording, and that good names aren't refused.
-- Until its job is complete, a run prints nothing but that job's stored report, marked if an earlier run
-  committed it. The mark's wording is only tested.
-- Reading a store for `show`, `percentiles` or `jobs` succeeds only if it has synced the store.
-- **Splits are reported.** A run that succeeds has printed one report for each commit, and a report has
-  a line for every split of its phase. The lines' wording and numbers, and that the engine reports the
-  phase that it ran, are only tested.
-- The workers' policy has the `--phase`, `--sample` and `--threshold` that were given. Their effects
-  are only tested.
-- The length that's chosen for phases is the `--phase` that was given, or else at most 10,000. With
-  sampling and 10,000 transactions left, that default is less than the longest worker has left, unless
-  none has more than one. That it's a sixteenth, counting what's left, and that the phases then have
-  that length, are only tested.
+  counts, reports and order. It happens only if the store has every one of the names.
+- `forget` first prints those jobs' stored reports, and then has the log accept one entry that names them
+  all. Only then are they dropped, and until then it prints nothing else.
+- Reading a store for `show`, `percentiles` or `jobs` succeeds only if a sync did. That the sync covers
+  what they print, so that a power cut can't undo it, is only tested.
 
 ## What's checked at run time
 
