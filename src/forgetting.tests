@@ -88,11 +88,52 @@ test "a forgotten job's name is free again, and its records stay" with scenarios
   })
 }
 
-test "the same script counts again once its job is forgotten" with scenarios {
+test "a finished script that's forgotten commits nothing, and its name stays free" with scenarios {
   with_two_jobs(() => {
     _ = output_of("forget db nightly")
-    expect output_of("run db mon").ends_with("is complete: 3 committed now, 0 earlier\n")
-    expect output_of("show db eu.n") == "eu.n = 6\n"
+    expect output_of("run db mon") == "job nightly is complete: 0 committed now, 3 earlier\n"
+    expect output_of("show db eu.n") == "eu.n = 3\n"
+    expect output_of("jobs db") == audit_listed
+    expect output_of("run db tue").ends_with("is complete: 2 committed now, 0 earlier\n")
+  })
+}
+
+test "an unfinished script that's forgotten resumes, and is listed last with its earlier part"
+    with scenarios {
+  with_tool(() => {
+    lose_output("run db mon --phase 1")
+    _ = output_of("run db audit")
+    _ = output_of("forget db nightly")
+    expect output_of("run db mon")
+      == "joined phase: 1 committed\njob nightly is complete: 1 committed now, 2 earlier\n"
+    expect output_of("show db eu.n") == "eu.n = 3\n"
+    expect output_of("jobs db") == audit_listed + nightly_listed
+  })
+}
+
+test "a forgotten script is known by its exact text, after compaction and another use of its name"
+    with scenarios {
+  script = "job nightly\nann: add n 5; tally t 87\nbob: add n 2; worst slow 95 m2\n"
+  first_run = "joined phase: 2 committed\njob nightly is complete: 2 committed now, 0 earlier\n"
+  with_tool(() => {
+    write_file("mon", script)
+    write_file("tue", "job nightly\nann: add n 100; get n\n")
+    write_file("again", script + "# Count it again, on purpose.\n")
+    expect output_of("run db mon") == first_run
+    expect output_of("forget db nightly") == "job nightly is forgotten\n"
+    expect output_of("run db tue --checkpoint 0") == """
+      joined phase: 1 committed
+        ann, line 2: n = 107
+      job nightly is complete: 1 committed now, 0 earlier
+
+      """
+    expect run_command("run db mon") == failure(1, "job nightly was begun by a different script")
+    expect output_of("forget db nightly") == "job nightly is forgotten\n"
+    expect output_of("run db mon --checkpoint 0")
+      == "job nightly is complete: 0 committed now, 2 earlier\n"
+    expect output_of("run db again") == first_run
+    expect output_of("show db")
+      == "n = 114\nslow = [95 m2, 95 m2]\nt = \{count 2, p50 87, p95 87, p99 87, max 87}\n"
   })
 }
 
