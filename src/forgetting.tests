@@ -333,66 +333,94 @@ test "a store whose jobs are all forgotten still notices the loss of its log" wi
 type Name = a | b | c | d
 type Names = List<Name> where 1 <= it.size <= 3
 
-// A job has a transaction for each of its two phases, and `begin` loses the first one's report.
-type Event = finish(Name) | begin(Name) | forget(Names) | cut_power
+// Each name has two scripts, which differ only in a comment.
+data Draft { name: Name, is_revised: Bool = false }
+
+fn Draft.text(self) -> Text {
+  "job {@name.name}\nann: add k 1\nann: add k 1{if @is_revised { "\n# revised" } else { "" }}"
+}
+
+// A job has a transaction for each of its two phases, and `step` loses the first report it prints.
+type Event = finish(Draft) | step(Draft) | forget(Names) | cut_power
 type Events = List<Event> where it.size <= 12
 
-// This is a slow model of what `jobs` lists. A job that has committed just one has a report to
-// print.
-data Ledger { jobs: List<(Name, Int)> = [], total: Int = 0 }
+data Listed { draft: Draft, has_report: Bool = false }
 
-fn Ledger.committed(self, name: Name) -> Int { @jobs.first_where(job => job.0 == name)?.1 else 0 }
+// This is a slow model of a store. `counted` has a script once for each of its transactions that's
+// in the total, and forgetting never touches it.
+data Ledger { jobs: List<Listed> = [], counted: List<Draft> = [] }
 
-fn Ledger.advance(edit self, name: Name, count: Int) {
-  @total += count - @committed(name)
-  if @jobs.find_where(job => job.0 == name) is some(at) {
-    @jobs[at].1 = count
-  } else {
-    @jobs.push((name, count))
+fn Ledger.committed(self, draft: Draft) -> Int { @counted.count(other => other == draft) }
+
+// Returns the run's exit code.
+fn Ledger.run(edit self, draft: Draft, has_output: Bool) -> Int {
+  if @jobs.any(job => job.draft.name == draft.name and job.draft != draft) { return 1 }
+  if @committed(draft) < 2 and not @jobs.any(job => job.draft == draft) {
+    @jobs.push(Listed { draft })
   }
+
+  if @jobs.find_where(job => job.draft == draft) is some(at) {
+    if has_output { @jobs[at].has_report = false }
+    while @committed(draft) < 2 and not @jobs[at].has_report {
+      @counted.push(draft)
+      @jobs[at].has_report = not has_output
+    }
+  }
+
+  if has_output { 0 } else { 4 }
 }
 
 fn Ledger.forget(edit self, names: [Name]) -> (Int, Text) {
-  if names.any(name => @committed(name) == 0) { return (2, "") }
+  if not names.all(name => @jobs.any(job => job.draft.name == name)) { return (2, "") }
   var reports = "", lines = ""
   for name in names {
-    if @committed(name) == 1 {
+    at = @jobs.find_where(job => job.draft.name == name) else continue
+    if @jobs.remove(at).has_report {
       reports.add("last report of job {name.name}:\njoined phase: 1 committed earlier\n")
     }
 
-    if @committed(name) > 0 { lines.add("job {name.name} is forgotten\n") }
-    @jobs.retain(job => job.0 != name)
+    lines.add("job {name.name} is forgotten\n")
   }
 
   (0, reports + lines)
 }
 
 fn Ledger.listing(self) -> Text {
-  @jobs.map(((name, count)) => "job {name.name}: {count} of 2 committed\n  ann: {count}\n").join("")
+  @jobs
+    .map(job => {
+      count = @committed(job.draft)
+      "job {job.draft.name.name}: {count} of 2 committed\n  ann: {count}\n"
+    })
+    .join("")
 }
 
-test "however jobs are run, interrupted and forgotten, the list and the total are the model's" (
+test "however scripts are run, interrupted and forgotten, each counts once, as the model has it" (
   events: Events,
   compacts: Bool,
 ) with scenarios {
   set_time_limit(120s)
-  options = if compacts { "--phase 1 --checkpoint 0" } else { "--phase 1" }
+  command = "run db script --phase 1{if compacts { " --checkpoint 0" } else { "" }}"
+  (a, b, c) = (Draft { name: :a }, Draft { name: :b }, Draft { name: :c })
+  start: List<Event> = [:finish(c), :step(a), :finish(b)]
   with_tool(() => {
-    for name in Name.all {
-      write_file(name.name, "job {name.name}\nann: add k 1\nann: add k 1")
-    }
-
     var ledger = Ledger {}
-    start: List<Event> = [:finish(:c), :begin(:a), :finish(:b)]
-    for event in start + events {
+
+    // Whatever the events did to the first scripts, each is run again at the end.
+    for event in start + events + [:finish(a), :finish(b), :finish(c)] {
       match event {
-        :finish(name) => {
-          _ = output_of("run db {name.name} {options}")
-          ledger.advance(name, 2)
+        :finish(draft) => {
+          write_file("script", draft.text())
+          earlier = ledger.committed(draft)
+          ran = run_command(command)
+          expect ran.exit_code == ledger.run(draft, has_output: true)
+          expect ran.exit_code != 0
+            or ran.stdout.ends_with("complete: {2 - earlier} committed now, {earlier} earlier\n")
         }
-        :begin(name) => {
-          lose_output("run db {name.name} {options}")
-          if ledger.committed(name) == 0 { ledger.advance(name, 1) }
+        :step(draft) => {
+          write_file("script", draft.text())
+          process = start_command(command)
+          process.close_output()
+          expect process.wait_for_exit(1m) == ledger.run(draft, has_output: false)
         }
         :forget(names) => {
           ran = run_command("forget db {names.map(name => copy name.name).join(" ")}")
@@ -402,7 +430,25 @@ test "however jobs are run, interrupted and forgotten, the list and the total ar
       }
 
       expect output_of("jobs db") == ledger.listing()
-      expect output_of("show db") == "k = {ledger.total}\n"
+      expect output_of("show db") == "k = {ledger.counted.size}\n"
     }
+  })
+}
+
+test "whatever fails as a script is run, forgotten and run again, it counts once" with scenarios {
+  set_time_limit(120s)
+  command = "run db mon --phase 1{each("", " --checkpoint 0")}"
+  commands: List<Text> = [command, "forget db nightly", command]
+  faulty = each(0..commands.size)
+  with_tool(() => {
+    lose_output(command)
+    _ = output_of("forget db nightly")
+    for at, next in commands {
+      _ = if at == faulty { simulate(() => run_command(next)) } else { run_command(next) }
+      if at == faulty and each(false, true) { power_loss() }
+    }
+
+    _ = output_of(command)
+    expect output_of("show db eu.n") == "eu.n = 3\n"
   })
 }
