@@ -1,11 +1,7 @@
 # Notes
 
 ## Open questions about the spec
-1. What should `forget` do with a job whose last report may not have been printed? Dropping the report
-   would break rule 6 and lose readings, and refusing the job would hold its name for ever if its script
-   is gone. So today `forget` prints the report first, and then forgets the job.
-2. Should `forget` refuse a job that's unfinished? Today it forgets it like any other. What it had
-   committed stays in the records, so running its script again counts that part a second time.
+None.
 
 ## Rules that must always hold
 1. A rejoined record is exactly what applying each committed operation once would have made it.
@@ -26,11 +22,13 @@
 11. Forgetting a job changes no record, and no other job.
 12. Once a job is reported forgotten, no kill or power cut brings it back. An interrupted `forget` has
     forgotten all of its jobs or none.
+13. The same script never counts twice in a store, whatever was forgotten or interrupted in between.
 
 ## Other rules
 - A worker whose transaction waits doesn't run ahead, even if its later ones could run.
-- A script names its job, and running it again resumes that job. So the same script never counts twice,
-  unless its job was forgotten in between, which makes it a new job.
+- A script whose job was forgotten by an earlier build is only recognized if that `forget` hadn't been
+  compacted out of the log.
+- An unfinished job that was forgotten is listed again as its run begins, even if that commits nothing.
 - A log that has lost its end is refused until the user accepts the loss, since old totals would
   otherwise pass for current ones.
 - A job's name belongs to the exact text of its script, comments included, until the job is forgotten.
@@ -72,7 +70,7 @@
   for each job whose last run failed. A run with nothing to commit compacts it too, if that's due.
 - A store from before reports were logged has none to repeat. Once a run has logged one, the program of
   that time can't open the store. Nor can a program from before tallies, once one has been logged, or one
-  from before `forget`, once a job has been forgotten.
+  from before forgotten scripts were recognized, once one has been resumed or compacted.
 - Only one `run` or `forget` can use a store at a time, and a second fails without waiting for it. `show`,
   `jobs` and `percentiles` work beside it, see whole phases with their pieces rejoined, and sync the store
   before they print.
@@ -80,8 +78,8 @@
   a `forget` that was interrupted after it took effect exits with 2.
 - A `forget` that can't print a stored report forgets nothing. One that can't print its `is forgotten`
   lines has forgotten all of its jobs. Both exit with 4.
-- A forgotten job stays in the log until it's next compacted. `forget` compacts it too, if that's due by
-  the default `--checkpoint`.
+- A forgotten job's name stays in the log until it's next compacted. `forget` compacts it too, if that's
+  due by the default `--checkpoint`.
 - commits.count goes on counting a forgotten job's transactions, and counts each `forget` as one more. So a
   log that has lost a `forget` is refused too, and accepting that loss brings its jobs back.
 - A log that's damaged, cut off or missing is refused if it lacks a transaction that the store's file

@@ -140,9 +140,17 @@ exits with 2.
     job monday is forgotten
     job busy is forgotten
 
-`jobs` no longer lists them, and what they added to the records stays. A script with a forgotten name is
-a new job, which runs from its first line and is listed last. That goes for the same script too, so to
-finish an interrupted job without counting any of it twice, run it again before you forget it.
+`jobs` no longer lists them, and what they added to the records stays. Another script with a forgotten
+name is a new job, which is listed last. But the same script, which means exactly the same text, never
+counts twice:
+
+- If its job had finished, it commits nothing, and says that the job is complete. It stays unlisted, and
+  its name stays free.
+- If not, it resumes where it stopped. `jobs` lists it again, last, with its earlier part.
+- While another listed job has its name, it's refused.
+
+To count a script again on purpose, change it, if only by a comment. The store keeps about 40 bytes for
+each forgotten script for good, and each worker's count if it was unfinished.
 
 If any name isn't one that `jobs` lists, it forgets none of them, and exits with 2. It never creates a
 store. Once a job is reported forgotten, no kill or power cut brings it back, and an interrupted `forget`
@@ -196,7 +204,8 @@ They also take for granted that running the workers on several cores gives each 
   that it waits for. Nothing waits in a joined phase, and a run never has two split phases in a row.
 - A phase's pieces are rejoined, and its report is stored, only after the log has accepted that phase.
 - **A job resumes where it stopped.** Each commit stores how far each worker has got, and a resumed job
-  starts from those counts. A run succeeds only once they cover the whole script.
+  starts from those counts. A run succeeds only once they cover the whole script, or if the store has
+  that script as finished and forgotten.
 - `--phase`, `--sample` and `--threshold` are taken as given, and the default `--phase` is at most 10,000.
   With sampling on and at least 10,000 transactions left, that default is less than the longest worker has
   left, unless none has more than one. That it's a sixteenth, and that the phases obey these settings, are
@@ -216,6 +225,8 @@ They also take for granted that running the workers on several cores gives each 
 
 - **Forgetting drops just the jobs that were named.** It changes no record, and the other jobs keep their
   counts, reports and order. It happens only if the store has every one of the names.
+- Forgetting leaves a trace of each job's script, and drops no earlier one. A job that's listed again has
+  the counts in its trace. That a trace is right, and so that no script counts twice, is only tested.
 - `forget` first prints those jobs' stored reports, and then has the log accept one entry that names them
   all. Only then are they dropped, and until then it prints nothing else.
 - Reading a store for `show`, `percentiles` or `jobs` succeeds only if a sync did. That the sync covers
@@ -252,7 +263,7 @@ overflow of a tally's count, or a pool's, which would take 2^63 delays.
   without a tally is logged just as it was before there were any.
 - That `forget` is all or nothing, and lasts once it's reported, with a fault at each file operation and
   beside other commands. That it creates no store. That drawn sequences of runs, lost output, forgets and
-  power cuts leave the jobs that a model has (src/forgetting.tests).
+  power cuts leave the jobs that a model has, and count each script once (src/forgetting.tests).
 - Sampling, the choice of what to split, `--checkpoint`, parsing, and two commands at once.
 
 ## Speed

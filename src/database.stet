@@ -3,7 +3,7 @@ import bytes { Bytes }
 import error
 import io
 import server/wal
-import ./stores { Batch, Store }
+import ./stores { Batch, Digest, Store, Trace }
 import ./watermarks
 import ./worst { Keep }
 
@@ -11,13 +11,16 @@ const log_name = "commits"
 const records_per_checkpoint_batch = 4096
 
 // A log has one `created`, and then batches. A `printed` follows the batch of a job's final phase,
-// once its report has been printed. A checkpoint has an `unlisted` if any job has been forgotten.
+// once its report has been printed. If any job has been forgotten, a checkpoint has an `unlisted`
+// and the `traces`.
 type Entry =
   | created(keep: Keep)
   | batch(Batch)
   | printed(job: Text)
   | forgotten(jobs: Set<Text>)
   | unlisted(transactions: Size)
+  | traces(List<(Digest, Trace)>)
+  | relisted(job: Text, digest: Digest)
 
 Entry is Bytes { is_saved = true }
 
@@ -43,6 +46,14 @@ fn replay(edit replayed: Store?, record: [u8]) -> Bool {
     :unlisted(transactions) => {
       edit store = replayed else return false
       store.add_unlisted(transactions)
+    }
+    :traces(traces) => {
+      edit store = replayed else return false
+      for (digest, trace) in take traces { store.add_trace(digest, trace) }
+    }
+    :relisted(job, digest) => {
+      edit store = replayed else return false
+      store.relist(job, digest)
     }
   }
 
@@ -177,6 +188,12 @@ pub fn Database.forget_jobs(edit self, names: Set<Text>) {
   @watermark.set(@store.committed)
 }
 
+// Lists a forgotten job again, so that it can be resumed.
+pub fn Database.relist(edit self, job: Str, digest: Digest) {
+  @log.append(bytes.encode(Entry.relisted(job, digest)))
+  @store.relist(job, digest)
+}
+
 // Call this after dropping a report, or the checkpoint keeps a copy of it.
 pub fn Database.checkpoint_if_due(edit self) {
   claim identical(@store, old @store)
@@ -184,6 +201,8 @@ pub fn Database.checkpoint_if_due(edit self) {
   @log.checkpoint_if_due(put => {
     put(bytes.encode(Entry.created(@store.keep)))
     if @store.unlisted > 0 { put(bytes.encode(Entry.unlisted(@store.unlisted))) }
+    traces = @store.traces.map((digest, trace) => (digest, copy trace))
+    if not traces.is_empty() { put(bytes.encode(Entry.traces(traces))) }
     @store.dump(records_per_checkpoint_batch, part => put(bytes.encode(Entry.batch(part))))
   })
 }

@@ -66,6 +66,26 @@ test "a job stays forgotten, and its transactions stay counted, in the log and i
   expect read("db") == database.store
 }
 
+test "a job that's listed again has its counts, from the log and from a checkpoint" {
+  var database = open_with_two_jobs()
+  database.forget_jobs(Set.of<Text>(["first"]))
+  database.set_checkpoint_size(each(0, 1 << 20))
+  database.checkpoint_if_due()
+  database.relist("first", [7; 32])
+  expect database.store.jobs.keys() == ["second", "first"] and database.store.committed == 9
+  expect database.store.jobs["first"].committed_count() == 4 and read("db") == database.store
+}
+
+test "a log in which an earlier program began a forgotten script afresh has the later counts" {
+  var database = open_with_two_jobs()
+  database.forget_jobs(Set.of<Text>(["first"]))
+  job = Job { digest: [7; 32], total: 9, committed: Map.of_pairs([("ann", 1)]) }
+  database.commit(Batch { jobs: [("first", job)] })
+  store = read("db") else panic("there's a store")
+  expect store.committed == 10 and store.jobs["first"] == job
+  expect store.trace("first", job.digest) is none
+}
+
 test "a job isn't forgotten if that can't be logged" {
   var database = open_with_two_jobs()
   Disk.write_at.answer_next(:failed(:full))

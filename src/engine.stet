@@ -247,9 +247,10 @@ pub fn run<E>(
 ) {
   // It returns only once the store has all of each worker's transactions.
   claim if succeeds {
-    every worker in script.workers {
-      database.store.progress(script.job, worker.name) >= worker.transactions.size
-    }
+    (old database.store).trace(script.job, script.digest) is some(:finished)
+      or every worker in script.workers {
+        database.store.progress(script.job, worker.name) >= worker.transactions.size
+      }
   }
 
   // It leaves no report in the store, and the log is told of the last one that it drops.
@@ -264,6 +265,12 @@ pub fn run<E>(
     next.is_joined()
       or Run.run_phase never called
       or (last Run.run_phase(phase: previous) returned _ and previous.is_joined())
+  }
+
+  match database.store.trace(script.job, script.digest) {
+    some(:finished) => return database.checkpoint_if_due()
+    some(:unfinished(_)) => database.relist(script.job, script.digest)
+    none => {}
   }
 
   var running = Run {

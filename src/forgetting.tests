@@ -206,17 +206,16 @@ const watch_report = """
 
 const audit_report = "joined phase: 1 committed earlier\n  cat, line 2: eu.n = 3\n"
 
-test "a report that was lost is printed before its job is forgotten, and never by a new job"
+test "a report that was lost is printed before its job is forgotten, and never again"
     with scenarios {
   with_lost_reports(() => {
     expect output_of("forget db audit nightly watch audit")
       == "last report of job audit:\n{audit_report}last report of job watch:\n{watch_report}"
         + "job audit is forgotten\njob nightly is forgotten\njob watch is forgotten\n"
     expect output_of("run db watch") == """
-      joined phase: 2 committed
-        ann, line 2: eu.n = 3
-        ann, line 3: hot = 2
-      job watch is complete: 2 committed now, 0 earlier
+      joined phase: 1 committed
+        ann, line 3: hot = 1
+      job watch is complete: 1 committed now, 1 earlier
 
       """
   })

@@ -33,8 +33,9 @@ type Command =
   // every record that has a tally is chosen
   | percentiles(store: cli.File, keys: List<Text>, PercentileOptions)
   | jobs(store: cli.File)  // print how much of each job is committed
-  // stop listing these jobs, and free their names. What they added to the records stays. If a job's
-  // last run was interrupted, its last report is printed first
+  // stop listing these jobs, and free their names. What they added to the records stays, and the
+  // same script never adds it again. If a job's last run was interrupted, its last report is
+  // printed first
   | forget(store: cli.File, job: JobNames)
 
 type JobNames = List<Text> where it.size > 0

@@ -6,9 +6,12 @@ import ./tallies { Tally }
 import ./views { view_of }
 import ./worst { Case, Keep }
 
+// This stands for the whole text of a script, which includes its job's name.
+pub type Digest = [u8; 32]
+
 // How far a script has got. `committed` counts each worker's transactions, from its first.
 pub data Job {
-  digest: [u8; 32],
+  digest: Digest,
   total: Size,
   committed: Map<Text, Size> = Map(),
   report: Text? = none,  // This is the report of its last phase, until that has been printed.
@@ -34,6 +37,13 @@ fn Job.advance(edit self, progress: Job) -> Int {
   added
 }
 
+// What a store keeps of a forgotten job, so that its script can't count twice.
+pub type Trace = finished | unfinished(Job)
+
+fn Job.trace(self) -> Trace {
+  if @committed_count() == @total { :finished } else { :unfinished(Job { ..self, report: none }) }
+}
+
 // What one phase committed. The jobs' counts and reports travel with the changes, so that a crash
 // can't separate them.
 pub data Batch {
@@ -48,6 +58,7 @@ pub type Store {
   pub readonly keep: Keep,
   pub readonly records: Map<Text, Record> = Map(),
   pub readonly jobs: Map<Text, Job> = Map(),
+  pub readonly traces: Map<Digest, Trace> = Map(),
   // This counts every transaction that was ever committed, so a watermark can rely on it to grow.
   pub readonly committed: Size = 0,
   // These are the ones that no job has: those of forgotten jobs, and one for each `forget_jobs`.
@@ -89,12 +100,23 @@ proof fn forgotten_and_kept(jobs: [MapEntry<Text, Job>], names: Set<Text>) {
     == jobs.sum(job => job.value.committed.values().sum())
 }
 
-// Drops these jobs, with their counts and reports. That counts as a transaction itself.
+// Drops these jobs and their reports, and keeps their traces. That counts as a transaction itself.
 pub fn Store.forget_jobs(edit self, names: Set<Text>) {
   claim @has_forgotten_jobs(names, old self)
   claim every name in names { not @jobs.has(name) }
   claim identical(@records, old @records) and @keep == old @keep
   claim @committed == old @committed + 1
+
+  // Each of their scripts leaves a trace, and no earlier trace is dropped.
+  claim every name in names {
+    if (old @jobs).get(name) is some(job) { @traces.has(job.digest) }
+  }
+
+  claim every digest, _ in old @traces { @traces.has(digest) }
+
+  for name in names {
+    if @jobs.get(name) is some(job) { @traces[job.digest] = job.trace() }
+  }
 
   spec earlier = @jobs.entry_list()
   proof forgotten_and_kept(earlier, names)
@@ -110,6 +132,25 @@ pub fn Store.forget_jobs(edit self, names: Set<Text>) {
   @unlisted += 1
   @committed += 1
 }
+
+// Returns the trace that a run of this script goes by. It has none while a job has its name.
+pub fn Store.trace(self, name: Str, digest: Digest) -> read Trace? {
+  if @jobs.has(name) { none } else { @traces.get(digest) }
+}
+
+// Lists a job again, last, if it was forgotten before it had finished.
+pub fn Store.relist(edit self, name: Str, digest: Digest) {
+  claim identical(@records, old @records) and @committed == old @committed
+  claim if (old self).trace(name, digest) is some(:unfinished(job)) { @jobs.get(name) == job }
+
+  some(:unfinished(found)) = @trace(name, digest) else return
+  job = copy found
+  @traces.swap_remove(digest)
+  @unlisted -= job.committed_count()
+  @jobs[name] = job
+}
+
+pub fn Store.add_trace(edit self, digest: Digest, take trace: Trace) { @traces[digest] = trace }
 
 pub fn Store.add_unlisted(edit self, count: Size) {
   @unlisted += count

@@ -44,6 +44,9 @@ expect_text out "ann, line 2: matches = 3"
 # Its name is free once it's forgotten, which happens even if that can't be printed.
 expect_exit 4 sh -c '"$PROGRAM" forget db full > /dev/full'
 expect_exit 0 "$PROGRAM" run db script
+expect_text out "job full is complete: 0 committed now, 1 earlier"
+echo '# This is another script.' >> script
+expect_exit 0 "$PROGRAM" run db script
 expect_text out "job full is complete: 1 committed now, 0 earlier"
 expect_exit 2 "$PROGRAM" forget missing full
 test ! -e missing
