@@ -1,0 +1,67 @@
+// What commands say of a store while another one is changing it.
+import server/scenarios {
+  CommandResult, HostProcess, becomes_true, count_files_containing, main_host, run_command,
+  set_disk_fault, start_command, wait,
+}
+import ./main
+import ./model { tally_text }
+
+// Job b's first phase commits nothing if `k` is split for `max`, but it does get the job listed.
+const scripts: List<(Text, Text)> = [
+  ("a", "job a\nw: add k 1; tally t 1"),
+  ("b", "job b\n" + "w: add k 100; tally t 2\n".repeat(2)),
+  ("c", "job c\n" + "w: add k 1000; tally t 3\n".repeat(2)),
+]
+
+const readers: List<Text> = ["show db k", "jobs db", "percentiles db"]
+
+// How much of each job is committed, or none if it isn't listed.
+data State { a: Size? = 1, b: Size? = none, c: Size? = none }
+
+// What each of the readers prints.
+fn State.readings(self) -> List<CommandResult> {
+  (b, c) = (@b else 0, @c else 0)
+  var jobs = ""
+  for (name, committed, total) in [("a", @a, 1), ("b", @b, 2), ("c", @c, 2)] {
+    if committed is some(count) {
+      jobs.add("job {name}: {count} of {total} committed\n  w: {count}\n")
+    }
+  }
+
+  tally = tally_text([1] + List.filled(b, 2) + List.filled(c, 3))
+  [
+    CommandResult { stdout: "k = {1 + 100 * b + 1000 * c}\n" },
+    CommandResult { stdout: jobs },
+    CommandResult { stdout: "t = {tally}\nall together = {tally}\n" },
+  ]
+}
+
+fn with_job_a(scene: fn()) {
+  files = scripts.map(((name, text)) => (name[..], text.bytes))
+  scenarios.run(main.main, autostart: false, files: files, () => {
+    expect run_command("run db a").exit_code == 0
+    scene()
+  })
+}
+
+fn result_of(process: HostProcess) -> CommandResult {
+  exit_code = process.wait_for_exit(5m) else panic("a command ends")
+  CommandResult { exit_code, stdout: process.stdout(), stderr: process.stderr() }
+}
+
+fn fail_syncs(count: Int) {
+  main_host().edit_disk(disk => { disk.failing_syncs = count })
+}
+
+test "a phase whose sync is slow and then fails is never shown" with scenarios {
+  with_job_a(() => {
+    set_disk_fault(:slow(2s))
+    run = start_command("run db b")
+    expect becomes_true(1m, () => count_files_containing("joined phase: 2") > 0)
+    fail_syncs(1)
+    started = readers.map(reader => start_command(reader))
+    expect result_of(run).exit_code == 3
+    expect readers.map(reader => run_command(reader)) == State {}.readings()
+    expect started.map(process => result_of(process)) == State {}.readings()
+  })
+}
