@@ -1,7 +1,8 @@
 // What commands say of a store while another one is changing it.
+import sim
 import server/scenarios {
-  CommandResult, HostProcess, becomes_true, count_files_containing, main_host, run_command,
-  set_disk_fault, start_command, wait,
+  CommandResult, HostProcess, becomes_true, checkpoint, count_files_containing, main_host,
+  run_command, set_disk_fault, start_command, wait,
 }
 import ./main
 import ./model { tally_text }
@@ -63,5 +64,60 @@ test "a phase whose sync is slow and then fails is never shown" with scenarios {
     expect result_of(run).exit_code == 3
     expect readers.map(reader => run_command(reader)) == State {}.readings()
     expect started.map(process => result_of(process)) == State {}.readings()
+  })
+}
+
+// A command that changes the store, and the store as it is before that and after each commit.
+data Writer { command: Text, states: List<State> }
+
+fn each_writer() -> Writer {
+  phases = [State {}] + [0, 1, 1, 2].map(count => State { b: count })
+  each(
+    Writer { command: "run db b --phase 1 --split max:k", states: phases },
+    Writer { command: "run db b --phase 1 --split max:k --checkpoint 0", states: phases },
+    Writer { command: "forget db a", states: [State {}, State { a: none }] },
+  )
+}
+
+const most_operations = 200
+
+type Fate = goes_on | fails_to_sync | is_killed
+
+test "wherever a writer is, and whatever becomes of it, a reader prints a commit, and a recent one"
+    with scenarios {
+  set_time_limit(120s)
+  (writer, operation, fate) = (each_writer(), each(1..=most_operations), each(Fate.all))
+  with_job_a(() => {
+    since = checkpoint()
+    (_, beside) = sim.pause_at_file_operation(
+      operation,
+      1m,
+      () => run_command(writer.command),
+      caller => {
+        reported = since.output().count("phase: ") + since.output().count("is forgotten")
+        started = readers.map(reader => start_command(reader))
+        wait(100ms)
+
+        // Any that are still waiting only go on once another job has taken the writer's place.
+        for process in started { process.signal(:stop) }
+        if fate is :fails_to_sync { fail_syncs(1) }
+        if fate is :is_killed { sim.kill(caller) }
+        (reported, started)
+      },
+    )
+
+    if operation == most_operations { expect beside is none }
+    (reported, started) = beside else return
+    fail_syncs(0)
+    now = readers.map(reader => run_command(reader))
+    last = writer.states.find_last_where(state => state.readings() == now)
+      else panic("the store has whole commits")
+    expect run_command("run db c").exit_code == 0
+
+    allowed = writer.states[reported..=last] + [State { ..writer.states[last], c: 2 }]
+    for at, process in started {
+      process.signal(:cont)
+      expect allowed.map(state => state.readings()[at]).has(result_of(process))
+    }
   })
 }
