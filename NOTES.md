@@ -23,6 +23,8 @@ None.
 12. Once a job is reported forgotten, no kill or power cut brings it back. An interrupted `forget` has
     forgotten all of its jobs or none.
 13. The same script never counts twice in a store, whatever was forgotten or interrupted in between.
+14. What `show`, `jobs` and `percentiles` print was committed, and includes every phase reported before
+    they began.
 
 ## Other rules
 - A worker whose transaction waits doesn't run ahead, even if its later ones could run.
@@ -74,6 +76,12 @@ None.
 - Only one `run` or `forget` can use a store at a time, and a second fails without waiting for it. `show`,
   `jobs` and `percentiles` work beside it, see whole phases with their pieces rejoined, and sync the store
   before they print.
+- They wait for a commit that's under way. If the run can't update commits.count, they wait until it can,
+  or ends.
+- A `run` or `forget` only waits for them as it begins, and only if they're reading a store whose
+  commits.count is behind its log, as after a kill, or comes from an earlier build.
+- If a sync fails and its phase can't be removed from the log either, that phase counts as committed, as
+  it would after a kill. A power cut before the next `run` or `forget` may still lose it.
 - `forget` names every job that it can't find. A job that's already forgotten is one of those, so repeating
   a `forget` that was interrupted after it took effect exits with 2.
 - A `forget` that can't print a stored report forgets nothing. One that can't print its `is forgotten`

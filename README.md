@@ -230,7 +230,7 @@ They also take for granted that running the workers on several cores gives each 
 - `forget` first prints those jobs' stored reports, and then has the log accept one entry that names them
   all. Only then are they dropped, and until then it prints nothing else.
 - Reading a store for `show`, `percentiles` or `jobs` succeeds only if a sync did. That the sync covers
-  what they print, so that a power cut can't undo it, is only tested.
+  what they print, so that a power cut can't undo it, is only tested. So is that it was committed.
 
 ## What's checked at run time
 
@@ -264,6 +264,8 @@ overflow of a tally's count, or a pool's, which would take 2^63 delays.
 - That `forget` is all or nothing, and lasts once it's reported, with a fault at each file operation and
   beside other commands. That it creates no store. That drawn sequences of runs, lost output, forgets and
   power cuts leave the jobs that a model has, and count each script once (src/forgetting.tests).
+- That a reader prints a state that was committed, with every phase reported before it began, wherever
+  the `run` or `forget` beside it is, and whether that goes on, fails or is killed (src/readers.tests).
 - Sampling, the choice of what to split, `--checkpoint`, parsing, and two commands at once.
 
 ## Speed

@@ -2,7 +2,9 @@
 import bytes { Bytes }
 import error
 import io
+import tasks
 import server/wal
+import ./locks
 import ./stores { Batch, Digest, Store, Trace }
 import ./watermarks
 import ./worst { Keep }
@@ -84,19 +86,26 @@ pub unique type Database {
   pub readonly store: Store,
   log: wal.BlockingLog,
   watermark: watermarks.Writer,
+  lock: io.Lock,
 }
 
 // Recovers the store that's in the folder. If there's none, it creates one with this `keep`.
 pub fn open(folder: Path, keep: Keep) -> Database {
   claim if succeeds { wal.BlockingLog.is_ok returned true }
   claim if succeeds {
-    any watermarks.read(_) returned known { result.store.committed >= known }
+    any watermarks.read(_) returned known { result.store.committed >= known.count }
   }
 
+  (if not io.exists(folder) { io.make_private_folders(folder) }) catch e {
+    fail error.other("can't make {e.unquoted()}")
+  }
+
+  lock = locks.lock_to_write(folder)
+
   // Opening a log discards its broken end, so a log that's to be refused has to be found first.
-  known = watermarks.read(folder)
+  known = watermarks.read(folder).count
   if known > 0 { _ = read_log(folder, known) }
-  recover(folder, keep, known)
+  recover(folder, lock, keep, known)
 }
 
 // Recovers the store that's in the folder. If there's none, it writes nothing, and like `read` it
@@ -105,15 +114,16 @@ pub fn open_existing(folder: Path) -> Database? {
   claim before wal.open_blocking(_, _, _) { read_log returned some(_) }
   claim if succeeds and result is some(database) {
     wal.BlockingLog.is_ok returned true
-      and any watermarks.read(_) returned known { database.store.committed >= known }
+      and any watermarks.read(_) returned known { database.store.committed >= known.count }
   }
 
-  known = watermarks.read(folder)
+  lock = locks.lock_to_write(folder)
+  known = watermarks.read(folder).count
   keep = (try read_log(folder, known)).keep
-  recover(folder, keep, known)
+  recover(folder, lock, keep, known)
 }
 
-fn recover(folder: Path, keep: Keep, known: Size) -> Database {
+fn recover(folder: Path, take lock: io.Lock, keep: Keep, known: Size) -> Database {
   var replayed: Store? = none
   var log = wal.open_blocking(folder, log_name, record => replay(edit replayed, record))
 
@@ -124,15 +134,9 @@ fn recover(folder: Path, keep: Keep, known: Size) -> Database {
 
   watermarks.check(folder, known, replayed?.committed else 0)
   if replayed is none { log.append(bytes.encode(Entry.created(keep))) }
-  database = Database {
-    store: replayed else Store.new(keep),
-    log,
-    watermark: watermarks.open(folder),
-  }
-
-  // The last run may have died between a commit and its watermark.
-  database.watermark.set(database.store.committed)
-  database
+  store = replayed else Store.new(keep)
+  watermark = watermarks.open(folder, store)
+  Database { store, log, watermark, lock }
 }
 
 // The log is compacted once it has grown by this much, or by the store's size if that's more.
@@ -155,7 +159,7 @@ pub fn Database.commit(edit self, take batch: Batch) {
   entry = Entry.batch(batch)
   @log.append(bytes.encode(entry))
   if take entry is :batch(logged) { @store.apply(logged) }
-  @watermark.set(@store.committed)
+  @watermark.set(@store)
 }
 
 // Drops a report that has been printed. Only a job's final one costs a sync, since in the log any
@@ -185,13 +189,14 @@ pub fn Database.forget_jobs(edit self, names: Set<Text>) {
 
   @log.append(bytes.encode(Entry.forgotten(names)))
   @store.forget_jobs(names)
-  @watermark.set(@store.committed)
+  @watermark.set(@store)
 }
 
 // Lists a forgotten job again, so that it can be resumed.
 pub fn Database.relist(edit self, job: Str, digest: Digest) {
   @log.append(bytes.encode(Entry.relisted(job, digest)))
   @store.relist(job, digest)
+  @watermark.set(@store)
 }
 
 // Call this after dropping a report, or the checkpoint keeps a copy of it.
@@ -208,18 +213,58 @@ pub fn Database.checkpoint_if_due(edit self) {
 }
 
 // Makes the watermark durable, since there may be no later run to make up a lost count.
-pub fn Database.close(take self) { (take @watermark).close(@store.committed) }
+pub fn Database.close(take self) { (take @watermark).close(@store) }
 
-// Reads the store without changing or locking it. Returns none if its creation was interrupted.
+// Reads the log while a writer may be changing it, and waits until its last entry is committed.
+// Returns none if it can't learn that, as when the writer fails or has been killed.
+fn read_beside_writer(folder: Path) -> Store? {
+  claim if succeeds and result is some(store) {
+    any watermarks.read(_) returned known { store.committed >= known.count }
+      and last watermarks.read(_) returned latest
+      and latest.covers(store)
+  }
+
+  known = watermarks.read(folder)
+  store = try read_log(folder, known.count)
+  if known.covers(store) { return store }
+  loop {
+    // A later writer may have committed something else in that entry's place.
+    latest = watermarks.read(folder)
+    if latest != known and not latest.has_writer_of(known) { return none }
+    if latest.covers(store) { return store }
+    if not locks.has_writer(folder) { return none }
+    _ = tasks.sleep(1ms)
+  }
+}
+
+fn read_committed(folder: Path) -> Store? {
+  claim if succeeds {
+    any watermarks.read(_) returned known { (result?.committed else 0) >= known.count }
+  }
+
+  loop {
+    if take read_beside_writer(folder) is some(store) { return store }
+
+    // With no writer, the log has just what the next one will recover.
+    if take locks.keep_writers_out(folder) is some(_lock) {
+      return read_log(folder, watermarks.read(folder).count)
+    }
+
+    _ = tasks.sleep(1ms)
+  }
+}
+
+// Reads what's committed, and changes nothing. Returns none if the store's creation was
+// interrupted.
 pub fn read(folder: Path) -> Store? {
   claim if succeeds { io.sync_tree returned _ }
   claim if succeeds {
-    any watermarks.read(_) returned known { (result?.committed else 0) >= known }
+    any watermarks.read(_) returned known { (result?.committed else 0) >= known.count }
   }
 
-  store = read_log(folder, watermarks.read(folder))
+  store = read_committed(folder)
 
-  // A writer may not have synced its last batch, and what's returned has to outlast a power cut.
+  // A writer may have been killed before a sync, and what's returned has to outlast a power cut.
   io.sync_tree(folder) catch e { fail error.other("can't sync {e.unquoted()}") }
   store
 }

@@ -2,7 +2,7 @@
 import sim
 import server/scenarios {
   CommandResult, HostProcess, becomes_true, checkpoint, count_files_containing, main_host,
-  run_command, set_disk_fault, start_command, wait,
+  read_file_bytes, write_file, remove_file, run_command, set_disk_fault, start_command, wait,
 }
 import ./main
 import ./model { tally_text }
@@ -119,5 +119,35 @@ test "wherever a writer is, and whatever becomes of it, a reader prints a commit
       process.signal(:cont)
       expect allowed.map(state => state.readings()[at]).has(result_of(process))
     }
+  })
+}
+
+test "a reader has every phase that was reported, even if the watermark is left behind"
+    with scenarios {
+  with_job_a(() => {
+    before = read_file_bytes("db/commits.count") else panic("a run writes a watermark")
+    set_disk_fault(:slow(1s))
+    run = start_command("run db b --phase 1")
+    expect becomes_true(1m, () => run.stdout().contains("phase: "))
+    remove_file("db/commits.count")
+    write_file("db/commits.count", before)
+    expect becomes_true(1m, () => run.stdout().count("phase: ") == 2)
+    started = readers.map(reader => start_command(reader))
+    expect started.map(process => result_of(process)) == State { b: 2 }.readings()
+  })
+}
+
+test "a run doesn't wait for a reader of a store that was left in good order" with scenarios {
+  operation = each(1..=60)
+  with_job_a(() => {
+    (shown, ran) = sim.pause_at_file_operation(
+      operation,
+      1m,
+      () => run_command("show db k"),
+      _ => start_command("run db b").wait_for_exit(10s) == 0,
+    )
+
+    expect ran != false and (operation < 60 or ran is none)
+    expect shown == State {}.readings()[0] or shown == State { b: 2 }.readings()[0]
   })
 }

@@ -2,12 +2,33 @@
 // beside the log says how many transactions it's known to hold.
 //
 // The file is written after each of the log's syncs, and is itself synced only when a job is
-// complete. So a crash can leave it behind the log, or torn, but never ahead.
+// complete. So a crash can leave it behind the log, or torn, but never ahead. That also tells a
+// reader which of the log's entries have been committed.
 import error
 import io
 import splitmix
+import ./stores { Store }
 
 const file_name = "commits.count"
+
+// A part is 0 if the file lacks it, as one from an earlier build lacks all but the first.
+pub data Watermark {
+  count: Size = 0,
+  jobs: Size = 0,    // This is how many are listed.
+  writer: Size = 0,  // This is the Writer's id, from its first commit until it's closed.
+}
+
+// Says that the store has no change that came after this was written. Every change that a reader
+// can see either raises the count, or leaves it and lists one more job.
+pub fn Watermark.covers(self, store: Store) -> Bool {
+  (store.committed, store.jobs.size) <= (@count, @jobs)
+}
+
+pub fn Watermark.has_writer_of(self, other: Watermark) -> Bool {
+  @writer != 0 and @writer == other.writer
+}
+
+const part_size = 16
 
 // The second half is a check on the first. A torn write fails it, and so does a file of zeros.
 fn encode(count: Size) -> List<u8> {
@@ -21,14 +42,19 @@ fn decode(contents: [u8]) -> Size {
   if contents.starts_with(encode(count)) { count } else { 0 }
 }
 
+fn contents_for(store: Store, writer: Size) -> List<u8> {
+  concat([encode(store.committed), encode(store.jobs.size), encode(writer)])
+}
+
 // Call this before reading the log, since a writer may add to both meanwhile.
-pub fn read(folder: Path) -> Size {
+pub fn read(folder: Path) -> Watermark {
   contents = io.read("{folder}/{file_name}") catch e {
-    if e.reason is :missing | :not_folder { return 0 }
+    if e.reason is :missing | :not_folder { return Watermark {} }
     fail error.other("can't read {e.unquoted()}")
   }
 
-  decode(contents)
+  parts = contents.chunks(part_size).map(part => decode(part))
+  Watermark { count: parts.get(0) else 0, jobs: parts.get(1) else 0, writer: parts.get(2) else 0 }
 }
 
 // Fails if the log gave fewer transactions than its watermark.
@@ -42,26 +68,30 @@ pub fn check(folder: Path, watermark: Size, found: Size) {
   }
 }
 
-pub unique type Writer { folder: Path, file: io.File }
+pub unique type Writer { folder: Path, file: io.File, id: Size }
+
+// The transactions are already durable, so a failure here mustn't fail their commit.
+fn overwrite(file: io.File, contents: [u8]) {
+  file.write_at(0, contents) catch e { Log.line("hotsplit: can't update {e.unquoted()}") }
+}
 
 // Only the process that has the log open may have its Writer.
-pub fn open(folder: Path) -> Writer {
+pub fn open(folder: Path, recovered: Store) -> Writer {
   file = io.open_to_write("{folder}/{file_name}", durable: false) catch e {
     fail error.other("can't open {e.unquoted()}")
   }
 
-  Writer { folder, file }
+  // The last run may have died between a commit and its watermark.
+  overwrite(file, contents_for(recovered, writer: 0))
+  Writer { folder, file, id: 1 + Random.below(1 << 55) }
 }
 
-// The transactions are already durable, so a failure here mustn't fail their commit.
-pub fn Writer.set(self, count: Size) {
-  @file.write_at(0, encode(count)) catch e { Log.line("hotsplit: can't update {e.unquoted()}") }
-}
+pub fn Writer.set(self, store: Store) { overwrite(@file, contents_for(store, @id)) }
 
 // Makes the count outlast a power cut. It takes a new file, since once a sync of the old one has
 // failed, no later sync can be trusted. As with `set`, a failure loses no transaction.
-pub fn Writer.close(take self, count: Size) {
-  io.save("{@folder}/{file_name}", encode(count)) catch e {
+pub fn Writer.close(take self, store: Store) {
+  io.save("{@folder}/{file_name}", contents_for(store, writer: 0)) catch e {
     Log.line("hotsplit: can't save {e.unquoted()}")
   }
 }
