@@ -91,6 +91,7 @@ pub unique type Database {
 
 // Recovers the store that's in the folder. If there's none, it creates one with this `keep`.
 pub fn open(folder: Path, keep: Keep) -> Database {
+  claim before watermarks.read(_) { locks.lock_to_write returned _ }
   claim if succeeds { wal.BlockingLog.is_ok returned true }
   claim if succeeds {
     any watermarks.read(_) returned known { result.store.committed >= known.count }
@@ -111,6 +112,7 @@ pub fn open(folder: Path, keep: Keep) -> Database {
 // Recovers the store that's in the folder. If there's none, it writes nothing, and like `read` it
 // fails with :missing or returns none.
 pub fn open_existing(folder: Path) -> Database? {
+  claim before watermarks.read(_) { locks.lock_to_write returned _ }
   claim before wal.open_blocking(_, _, _) { read_log returned some(_) }
   claim if succeeds and result is some(database) {
     wal.BlockingLog.is_ok returned true
@@ -238,6 +240,12 @@ fn read_beside_writer(folder: Path) -> Store? {
 }
 
 fn read_committed(folder: Path) -> Store? {
+  // Beside a writer, a sound store can look damaged or missing. So only this lock can settle that.
+  claim if fails or result is none {
+    locks.keep_writers_out failed
+      or any locks.keep_writers_out(_) returned lock { lock is not none }
+  }
+
   claim if succeeds {
     any watermarks.read(_) returned known { (result?.committed else 0) >= known.count }
   }

@@ -19,7 +19,7 @@ fn try_lock(folder: Path, shared: Bool) -> io.Lock? {
 // Returns none if there's a writer. Otherwise none can begin until the lock is dropped.
 pub fn keep_writers_out(folder: Path) -> io.Lock? { try_lock(folder, shared: true) }
 
-pub fn has_writer(folder: Path) -> Bool { keep_writers_out(folder) is none }
+pub fn has_writer(folder: Path) -> Bool { try_lock(folder, shared: true) is none }
 
 // Waits for readers, but fails with :busy if there's another writer.
 pub fn lock_to_write(folder: Path) -> io.Lock {

@@ -151,3 +151,43 @@ test "a run doesn't wait for a reader of a store that was left in good order" wi
     expect shown == State {}.readings()[0] or shown == State { b: 2 }.readings()[0]
   })
 }
+
+// Has a process wait for `delay` after every few file operations, while the others go on. A read
+// from an open file doesn't count as one, so test/slow_reads.py has to delay those.
+fn result_when_slowed(process: HostProcess, operations: Int, delay: Duration) -> CommandResult {
+  for _ in 0..300 {
+    if process.exit_code() is not none { break }
+    _ = sim.pause_at_file_operation(
+      operations + 1,
+      1m,
+      () => wait(10ms),
+      _ => process.signal(:stop),
+    )
+    wait(delay)
+    process.signal(:cont)
+  }
+
+  result_of(process)
+}
+
+test "however it's held up, a reader prints a commit during a run, and a writer gives way"
+    with scenarios {
+  set_time_limit(120s)
+  (operations, delay) = (each(1..=12), each(700ms, 1900ms, 5300ms))
+  (command, options) = (each("show db k", "run db c", "forget db a"), each("", "--checkpoint 0"))
+  with_job_a(() => {
+    write_file("long", "job long\n" + "w: add k 100\n".repeat(2000))
+    set_disk_fault(:slow(1s))
+    run = start_command("run db long --phase 1 {options}")
+    expect becomes_true(1m, () => run.stdout().contains("phase: "))
+    ran = result_when_slowed(start_command(command), operations, delay)
+    expect run.exit_code() is none
+    if command.starts_with("show") {
+      expect ran.stderr == "" and ran.exit_code == 0
+      expect ran.stdout.starts_with("k = ") and ran.stdout.ends_with("01\n")
+    } else {
+      expect ran
+        == CommandResult { exit_code: 3, stderr: "hotsplit: the store is in use by another run\n" }
+    }
+  })
+}
