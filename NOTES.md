@@ -25,6 +25,7 @@ None.
 13. The same script never counts twice in a store, whatever was forgotten or interrupted in between.
 14. What `show`, `jobs` and `percentiles` print was committed, and includes every phase reported before
     they began.
+15. A sound store is never called damaged or missing.
 
 ## Other rules
 - A worker whose transaction waits doesn't run ahead, even if its later ones could run.
@@ -77,9 +78,12 @@ None.
   `jobs` and `percentiles` work beside it, see whole phases with their pieces rejoined, and sync the store
   before they print.
 - They wait for a commit that's under way. If the run can't update commits.count, they wait until it can,
-  or ends.
+  or ends. If the store is damaged during a run, they say so once that has ended.
+- If a run's changes spoil a read, the reader tries again, and the run puts off compaction until it's done.
+  So the log can grow past `--checkpoint` meanwhile.
 - A `run` or `forget` only waits for them as it begins, and only if they're reading a store whose
-  commits.count is behind its log, as after a kill, or comes from an earlier build.
+  commits.count is behind its log, as after a kill, or comes from an earlier build, or if another writer
+  has just spoiled their read.
 - If a sync fails and its phase can't be removed from the log either, that phase counts as committed, as
   it would after a kill. A power cut before the next `run` or `forget` may still lose it.
 - `forget` names every job that it can't find. A job that's already forgotten is one of those, so repeating

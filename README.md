@@ -231,6 +231,8 @@ They also take for granted that running the workers on several cores gives each 
   all. Only then are they dropped, and until then it prints nothing else.
 - Reading a store for `show`, `percentiles` or `jobs` succeeds only if a sync did. That the sync covers
   what they print, so that a power cut can't undo it, is only tested. So is that it was committed.
+- They only call a store damaged or missing after taking a lock that keeps writers out, and `run` and
+  `forget` read nothing until they have theirs. That the locks are held for long enough is only tested.
 
 ## What's checked at run time
 
@@ -266,6 +268,7 @@ overflow of a tally's count, or a pool's, which would take 2^63 delays.
   power cuts leave the jobs that a model has, and count each script once (src/forgetting.tests).
 - That a reader prints a state that was committed, with every phase reported before it began, wherever
   the `run` or `forget` beside it is, and whether that goes on, fails or is killed (src/readers.tests).
+  test/slow_reads.py slows down the real program's reads beside a run, if strace is there.
 - Sampling, the choice of what to split, `--checkpoint`, parsing, and two commands at once.
 
 ## Speed

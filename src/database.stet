@@ -66,19 +66,14 @@ fn replay(edit replayed: Store?, record: [u8]) -> Bool {
 fn read_log(folder: Path, known: Size) -> Store? {
   claim if succeeds { (result?.committed else 0) >= known }
 
-  loop {
-    var replayed: Store? = none
-
-    // `busy` means that a writer compacted the log under this reader.
-    wal.read(folder, log_name, record => replay(edit replayed, record)) catch e {
-      if e.cause is :busy { continue }
-      if e.cause is :missing { watermarks.check(folder, known, 0) }
-      fail e
-    }
-
-    watermarks.check(folder, known, replayed?.committed else 0)
-    return replayed
+  var replayed: Store? = none
+  wal.read(folder, log_name, record => replay(edit replayed, record)) catch e {
+    if e.cause is :missing { watermarks.check(folder, known, 0) }
+    fail e
   }
+
+  watermarks.check(folder, known, replayed?.committed else 0)
+  replayed
 }
 
 // Only one process at a time can have a folder's Database open.
@@ -205,6 +200,7 @@ pub fn Database.relist(edit self, job: Str, digest: Digest) {
 pub fn Database.checkpoint_if_due(edit self) {
   claim identical(@store, old @store)
 
+  if @watermark.is_compaction_put_off() { return }
   @log.checkpoint_if_due(put => {
     put(bytes.encode(Entry.created(@store.keep)))
     if @store.unlisted > 0 { put(bytes.encode(Entry.unlisted(@store.unlisted))) }
@@ -218,7 +214,8 @@ pub fn Database.checkpoint_if_due(edit self) {
 pub fn Database.close(take self) { (take @watermark).close(@store) }
 
 // Reads the log while a writer may be changing it, and waits until its last entry is committed.
-// Returns none if it can't learn that, as when the writer fails or has been killed.
+// Returns none if it can't learn that, as when the writer fails or has been killed. Its own failure
+// may be the writer's doing, and says nothing about the store.
 fn read_beside_writer(folder: Path) -> Store? {
   claim if succeeds and result is some(store) {
     any watermarks.read(_) returned known { store.committed >= known.count }
@@ -250,15 +247,17 @@ fn read_committed(folder: Path) -> Store? {
     any watermarks.read(_) returned known { (result?.committed else 0) >= known.count }
   }
 
+  if take (read_beside_writer(folder) catch _ { none }) is some(store) { return store }
   loop {
-    if take read_beside_writer(folder) is some(store) { return store }
-
     // With no writer, the log has just what the next one will recover.
     if take locks.keep_writers_out(folder) is some(_lock) {
       return read_log(folder, watermarks.read(folder).count)
     }
 
+    // Without this, a slow reader might never get through the log between two compactions.
+    _reprieve = watermarks.put_off_compaction(folder)
     _ = tasks.sleep(1ms)
+    if take (read_beside_writer(folder) catch _ { none }) is some(store) { return store }
   }
 }
 

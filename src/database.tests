@@ -38,6 +38,21 @@ test "checkpoints keep the log small, and lose nothing" {
   expect read("db") == database.store and database.store.record("total").number == 300
 }
 
+test "a reader can put off a compaction, but not a commit, and only for as long as it asks" {
+  var database = open("db", 3)
+  database.set_checkpoint_size(0)
+  reprieve = watermarks.put_off_compaction("db")
+  for _ in 0..20 {
+    add_to_total(edit database, 1)
+    database.checkpoint_if_due()
+  }
+
+  expect entries_in_log() == 21
+  _ = take reprieve
+  database.checkpoint_if_due()
+  expect entries_in_log() == 2
+}
+
 test "a batch that can't be logged isn't applied" {
   var database = open("db", 3)
   add_to_total(edit database, 5)

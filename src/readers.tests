@@ -79,7 +79,7 @@ fn each_writer() -> Writer {
   )
 }
 
-const most_operations = 200
+const most_operations = 240
 
 type Fate = goes_on | fails_to_sync | is_killed
 

@@ -48,13 +48,15 @@ fn contents_for(store: Store, writer: Size) -> List<u8> {
 
 // Call this before reading the log, since a writer may add to both meanwhile.
 pub fn read(folder: Path) -> Watermark {
-  contents = io.read("{folder}/{file_name}") catch e {
+  // `io.read` would fail if a writer kept changing the file. Here the parts' checks see to that.
+  var contents = [u8(0); 3 * part_size]
+  _ = io.open("{folder}/{file_name}").read_at(0, edit contents) catch e {
     if e.reason is :missing | :not_folder { return Watermark {} }
     fail error.other("can't read {e.unquoted()}")
   }
 
   parts = contents.chunks(part_size).map(part => decode(part))
-  Watermark { count: parts.get(0) else 0, jobs: parts.get(1) else 0, writer: parts.get(2) else 0 }
+  Watermark { count: parts[0], jobs: parts[1], writer: parts[2] }
 }
 
 // Fails if the log gave fewer transactions than its watermark.
@@ -66,6 +68,13 @@ pub fn check(folder: Path, watermark: Size, found: Size) {
       "the log is damaged: it has {found} of the {watermark} transactions that were committed. To go on without the rest, remove {folder}/{file_name}"
     )
   }
+}
+
+// Asks the writer not to compact the log until the result is dropped. Returns none if it can't.
+pub fn put_off_compaction(folder: Path) -> io.File? {
+  file = io.open("{folder}/{file_name}") catch _ { return none }
+  file.lock(0s, shared: true) catch _ { return none }
+  file
 }
 
 pub unique type Writer { folder: Path, file: io.File, id: Size }
@@ -87,6 +96,17 @@ pub fn open(folder: Path, recovered: Store) -> Writer {
 }
 
 pub fn Writer.set(self, store: Store) { overwrite(@file, contents_for(store, @id)) }
+
+pub fn Writer.is_compaction_put_off(self) -> Bool {
+  {
+    @file.lock(0s)
+    @file.unlock()
+  } catch e {
+    return e.reason is :busy
+  }
+
+  false
+}
 
 // Makes the count outlast a power cut. It takes a new file, since once a sync of the old one has
 // failed, no later sync can be trusted. As with `set`, a failure loses no transaction.
