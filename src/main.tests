@@ -236,6 +236,17 @@ test "a store whose log is gone isn't taken for a new one" with scenarios {
   })
 }
 
+test "a store that has lost one of its log's files is refused, and told which" with scenarios {
+  lost = each(log_files)
+  with_tool(() => {
+    expect run_command("run db monday").exit_code == 0
+    remove_file(lost)
+    expect run_command("show db") == failure(3, "the log's file {lost} is missing")
+    remove_file("db/commits.count")
+    expect run_command("show db") == failure(3, "the log's file {lost} is missing")
+  })
+}
+
 test "a store that has no watermark gets one from its next run" with scenarios {
   with_tool(() => {
     run_five_jobs()
