@@ -247,6 +247,33 @@ test "a store that has lost one of its log's files is refused, and told which" w
   })
 }
 
+test "whatever a store has been through, each command names a lost log file, and changes nothing"
+    with scenarios {
+  set_time_limit(120s)
+  (options, lost) = (each("", "--checkpoint 0"), each(0, 1))
+  with_tool(() => {
+    write_file("earlier", "job earlier\nann: add k 1")
+    expect run_command("run db earlier").exit_code == 0
+    _ = simulate(only: [:crash, :power_loss], () => run_command("run db monday {options}"))
+    (shown, saved) = (run_command("show db"), read_log(log_files[lost]))
+    remove_file(log_files[lost])
+
+    // A crash can empty the spare file. With only that left, nothing says that there was a store.
+    if not read_log(log_files[1 - lost]).is_empty() and each(false, true) {
+      remove_file("db/commits.count")
+    }
+
+    before = store_files()
+    for command in ["show db", "jobs db", "percentiles db", "run db monday", "forget db earlier"] {
+      expect run_command(command) == failure(3, "the log's file {log_files[lost]} is missing")
+    }
+
+    expect store_files() == before
+    write_file(log_files[lost], saved)
+    expect run_command("show db") == shown
+  })
+}
+
 test "a store that has no watermark gets one from its next run" with scenarios {
   with_tool(() => {
     run_five_jobs()
