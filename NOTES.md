@@ -94,6 +94,8 @@ None.
   due by the default `--checkpoint`.
 - commits.count goes on counting a forgotten job's transactions, and counts each `forget` as one more. So a
   log that has lost a `forget` is refused too, and accepting that loss brings its jobs back.
+- A log that has lost just one of its two files is refused even without commits.count, unless the other
+  is empty, as when a store's creation was interrupted.
 - A log that's damaged, cut off or missing is refused if it lacks a transaction that the store's file
   commits.count has counted. Removing that file accepts the loss of the log's end, and running the jobs
   again then makes it good. Damage before the log's last batch, and a cut in its compacted part, are

@@ -242,6 +242,10 @@ store fails if it has fewer than the count that was read, that forgetting jobs a
 that a commit or a `forget` updates the file only after the log. That the right count is written and read
 back is only tested.
 
+The log has two files, commits.0 and commits.1. If just one is lost, every command names it, exits with 3
+and changes nothing. Between runs that succeed, one of them is a spare of 64 bytes. If that's the one that
+was lost, so that the other is larger, an empty file in its place brings the whole store back.
+
 Overflow of a record's 128-bit number stops the program. It would take 2^64 additions. So does
 overflow of a tally's count, or a pool's, which would take 2^63 delays.
 
@@ -256,8 +260,8 @@ overflow of a tally's count, or a pool's, which would take 2^63 delays.
   failing disks, lost output and other jobs (src/interruptions.tests). That printed reports don't
   pile up, even if every job is killed.
 - Finding damage, and leaving a refused log as it is, by cutting off, zeroing and changing a log at
-  places all along it. That a finished job's count outlasts a power cut, after a fault at each file
-  operation of an earlier run.
+  places all along it, and by removing either of its files. That a finished job's count outlasts a power
+  cut, after a fault at each file operation of an earlier run.
 - That results match running the transactions one at a time, in each worker's order, against an
   independent model (src/model.tests), and that readers see whole transactions.
 - That the figures are the model's, however the delays are divided among jobs, workers, pieces and records

@@ -62,10 +62,33 @@ fn replay(edit replayed: Store?, record: [u8]) -> Bool {
   true
 }
 
+fn log_file_size(folder: Path, number: Int) -> Int? {
+  stat = io.stat("{folder}/{log_name}.{number}") catch e {
+    fail error.other("can't read {e.unquoted()}")
+  }
+
+  stat?.size
+}
+
+// Fails if just one of the log's two files is lost, which `wal` takes for no log, or makes afresh.
+fn check_log_files(folder: Path, known: Size) {
+  (missing, other_size) = match (log_file_size(folder, 0), log_file_size(folder, 1)) {
+    (none, some(size)) => (0, size)
+    (some(size), none) => (1, size)
+    else => return
+  }
+
+  // An empty file by itself is what's left if a store's creation was interrupted.
+  if other_size > 0 or known > 0 {
+    fail error.other("the log's file {folder}/{log_name}.{missing} is missing")
+  }
+}
+
 // Replays the log without changing it. Fails if it has fewer transactions than are known of.
 fn read_log(folder: Path, known: Size) -> Store? {
   claim if succeeds { (result?.committed else 0) >= known }
 
+  check_log_files(folder, known)
   var replayed: Store? = none
   wal.read(folder, log_name, record => replay(edit replayed, record)) catch e {
     if e.cause is :missing { watermarks.check(folder, known, 0) }
@@ -100,7 +123,7 @@ pub fn open(folder: Path, keep: Keep) -> Database {
 
   // Opening a log discards its broken end, so a log that's to be refused has to be found first.
   known = watermarks.read(folder).count
-  if known > 0 { _ = read_log(folder, known) }
+  if known > 0 { _ = read_log(folder, known) } else { check_log_files(folder, known) }
   recover(folder, lock, keep, known)
 }
 

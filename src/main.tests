@@ -247,6 +247,21 @@ test "a store that has lost one of its log's files is refused, and told which" w
   })
 }
 
+test "an empty file can stand in for the log's spare file, but not for the other" with scenarios {
+  (options, lost) = (each("", "--checkpoint 0"), each(0, 1))
+  with_tool(() => {
+    run_five_jobs(options)
+    write_file(log_files[lost], "")
+    if read_log(log_files[1 - lost]).size > 64 {
+      expect run_command("show db") == CommandResult { stdout: "k = 5\n" }
+      expect run_command("run db monday").exit_code == 0
+      expect run_command("show db k eu.matches").stdout == "k = 5\neu.matches = 3\n"
+    } else {
+      expect is_refused_as_damaged("show db") and is_refused_as_damaged("run db monday")
+    }
+  })
+}
+
 test "whatever a store has been through, each command names a lost log file, and changes nothing"
     with scenarios {
   set_time_limit(120s)
