@@ -79,8 +79,8 @@ None.
   before they print.
 - They wait for a commit that's under way. If the run can't update commits.count, they wait until it can,
   or ends. If the store is damaged during a run, they say so once that has ended.
-- If a run's changes spoil a read, the reader tries again, and the run puts off compaction until it's done.
-  So the log can grow past `--checkpoint` meanwhile.
+- If a run's changes spoil a read, the reader tries again, and the run puts off compaction until the reader
+  or the job is done. So the log can grow past `--checkpoint` meanwhile.
 - A `run` or `forget` only waits for them as it begins, and only if they're reading a store whose
   commits.count is behind its log, as after a kill, or comes from an earlier build, or if another writer
   has just spoiled their read.

@@ -219,11 +219,12 @@ pub fn Database.relist(edit self, job: Str, digest: Digest) {
   @watermark.set(@store)
 }
 
-// Call this after dropping a report, or the checkpoint keeps a copy of it.
-pub fn Database.checkpoint_if_due(edit self) {
+// Call this after dropping a report, or the checkpoint keeps a copy of it. If the job has more
+// phases to come, a reader can put the checkpoint off.
+pub fn Database.checkpoint_if_due(edit self, has_more_phases: Bool = false) {
   claim identical(@store, old @store)
 
-  if @watermark.is_compaction_put_off() { return }
+  if has_more_phases and @watermark.is_compaction_put_off() { return }
   @log.checkpoint_if_due(put => {
     put(bytes.encode(Entry.created(@store.keep)))
     if @store.unlisted > 0 { put(bytes.encode(Entry.unlisted(@store.unlisted))) }
@@ -270,17 +271,23 @@ fn read_committed(folder: Path) -> Store? {
     any watermarks.read(_) returned known { (result?.committed else 0) >= known.count }
   }
 
-  if take (read_beside_writer(folder) catch _ { none }) is some(store) { return store }
+  var has_failed = false
   loop {
+    // Without this, a slow reader might never get through the log between two compactions.
+    _reprieve = if has_failed { watermarks.put_off_compaction(folder) } else { none }
+    confirmed = read_beside_writer(folder) catch _ {
+      has_failed = true
+      none
+    }
+
+    if confirmed is not none { return confirmed }
+
     // With no writer, the log has just what the next one will recover.
     if take locks.keep_writers_out(folder) is some(_lock) {
       return read_log(folder, watermarks.read(folder).count)
     }
 
-    // Without this, a slow reader might never get through the log between two compactions.
-    _reprieve = watermarks.put_off_compaction(folder)
     _ = tasks.sleep(1ms)
-    if take (read_beside_writer(folder) catch _ { none }) is some(store) { return store }
   }
 }
 

@@ -38,18 +38,19 @@ test "checkpoints keep the log small, and lose nothing" {
   expect read("db") == database.store and database.store.record("total").number == 300
 }
 
-test "a reader can put off a compaction, but not a commit, and only for as long as it asks" {
+test "a reader can put off a compaction, but not a commit, until it's done or the job is" {
   var database = open("db", 3)
   database.set_checkpoint_size(0)
   reprieve = watermarks.put_off_compaction("db")
   for _ in 0..20 {
     add_to_total(edit database, 1)
-    database.checkpoint_if_due()
+    database.checkpoint_if_due(has_more_phases: true)
   }
 
   expect entries_in_log() == 21
-  _ = take reprieve
-  database.checkpoint_if_due()
+  has_more_phases = each(false, true)
+  if has_more_phases { _ = take reprieve }
+  database.checkpoint_if_due(has_more_phases)
   expect entries_in_log() == 2
 }
 

@@ -303,7 +303,7 @@ pub fn run<E>(
     workers.retain(worker => running.is_unfinished(worker))
     print(database.store.report(script.job) else panic("a phase is committed with its report"))
     database.forget_report(script.job, is_final: workers.is_empty())
-    database.checkpoint_if_due()
+    database.checkpoint_if_due(has_more_phases: not workers.is_empty())
     plan.advance(ended)
   }
 }
