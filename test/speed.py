@@ -16,12 +16,30 @@ def seconds_for(store, job, lines, *options):
     return resource.getrusage(resource.RUSAGE_CHILDREN).ru_utime - before
 
 
-def test_finished_workers():
-    crowd = "".join(f"w{n}: add hot 1\n" for n in range(400_000))
-    long = "long: add hot 1\n" * 400_000
-    apart = seconds_for("crowd", "x", crowd) + seconds_for("long", "x", long)
-    together = seconds_for("both", "x", crowd + long)
-    assert together < 3 * apart, f"{together:.1f} s together, and {apart:.1f} s apart"
+def lines_of(pattern, count):
+    return "".join(pattern.format(n) + "\n" for n in range(count))
 
 
-test_finished_workers()
+# Each of these is over in one phase, and leaves many workers, records or steps behind.
+CROWDS = {
+    "workers on one record": lines_of("w{0}: add hot 1", 400_000),
+    "workers with their own records": lines_of("w{0}: add k{0} 1; get k{0}", 200_000),
+    "one wide transaction": "w: " + "; ".join(f"add k{n} 1" for n in range(200_000)) + "\n",
+}
+
+LONG = "long: add hot 1\n" * 400_000
+
+slow = []
+for number, options in enumerate([[], ["--split", "add:hot", "--checkpoint", "0"]]):
+    alone = seconds_for(f"long{number}", "long", LONG, *options)
+    for name, crowd in CROWDS.items():
+        store = f"{name} {number}"
+        apart = alone + seconds_for(store, "crowd", crowd + "w: add hot 1\n", *options)
+        for where, seconds in [
+            ("in the same job", seconds_for(f"{store} together", "both", crowd + LONG, *options)),
+            ("in an earlier job", seconds_for(store, "long", LONG, *options)),
+        ]:
+            if seconds > 3 * apart:
+                slow.append(f"{name} {where}, with {options}: {seconds:.1f} s, and {apart:.1f} s apart")
+
+assert not slow, "\n".join(slow)
