@@ -119,7 +119,7 @@ fn Run.end_turns(edit self, workers: [Size], ended: [Turn], take report: Text) -
     }
   }
 
-  var job = Job { digest: @script.digest, total: @script.transaction_count(), report }
+  var job = Job { digest: @script.digest, total: @script.transaction_count, report }
   var batch = Batch {}
   for at, turn in ended {
     worker = workers[at]

@@ -113,6 +113,6 @@ pub fn last_report_lines(job: Str, report: Str) -> Text {
 }
 
 pub fn completion_line(script: Script, committed_now: Int) -> Text {
-  earlier = script.transaction_count() - committed_now
+  earlier = script.transaction_count - committed_now
   "job {script.job} is complete: {committed_now} committed now, {earlier} earlier\n"
 }

@@ -21,7 +21,10 @@ pub type Script {
   pub readonly digest: [u8; 32],
   pub readonly keys: List<Text>,
   pub readonly workers: List<Worker>,
+  pub readonly transaction_count: Size,
 }
+  claim @transaction_count == @workers.sum(worker => worker.transactions.size)
+
   // The engine goes by position and the store by name, so no name may have two positions.
   claim every a, key in @keys {
     every b in 0..a { @keys[b] != key }
@@ -34,8 +37,6 @@ pub type Script {
 pub fn Action.kind(self) -> Kind? {
   if self is :update(update) { update.kind() } else { none }
 }
-
-pub fn Script.transaction_count(self) -> Size { @workers.sum(worker => worker.transactions.size) }
 
 pub table Problem | message: LogLine {
   no_job          | "a script begins with: job NAME"
@@ -125,7 +126,14 @@ pub fn parse(text: Str) -> Script {
     workers.push(Worker { name, transactions: replace(edit transactions, []) })
   }
 
-  Script { job, digest: sha256.sha256(text), keys: parser.key_ids.keys(), workers }
+  transaction_count = workers.sum(worker => worker.transactions.size)
+  Script {
+    job,
+    digest: sha256.sha256(text),
+    keys: parser.key_ids.keys(),
+    workers,
+    transaction_count,
+  }
 }
 
 pub fn parse_bytes(contents: [u8]) -> Script {

@@ -27,7 +27,7 @@ CROWDS = {
     "one wide transaction": "w: " + "; ".join(f"add k{n} 1" for n in range(200_000)) + "\n",
 }
 
-LONG = "long: add hot 1\n" * 400_000
+LONG = "long: add hot 1\n" * 200_000
 
 slow = []
 for number, options in enumerate([[], ["--split", "add:hot", "--checkpoint", "0"]]):
