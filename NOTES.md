@@ -38,7 +38,8 @@ None.
   Another script with that name is refused. A script with no transactions doesn't claim its name.
 - A script with a bad line, or one that isn't UTF-8, is refused whole, before the store is opened.
 - Keys, labels and names are single printable words. A key or a label has no `;`, and a worker's
-  name no `:`. N is a whole number of 64 bits, and may be negative, except in a `tally`.
+  name no `:`, nor a `#` at its start, which would make the line a comment. N is a whole number of 64
+  bits, and may be negative, except in a `tally`.
 - Equal delays are ranked by label, in byte order. A case that's offered twice is listed twice.
 - A tally takes room for each rounded delay that it has seen, and not for each delay. A job without
   `tally` isn't noticeably slower or larger than it was before there were tallies.
@@ -77,13 +78,13 @@ None.
 - Only one `run` or `forget` can use a store at a time, and a second fails without waiting for it. `show`,
   `jobs` and `percentiles` work beside it, see whole phases with their pieces rejoined, and sync the store
   before they print.
-- They wait for a commit that's under way. If the run can't update commits.count, they wait until it can,
-  or ends. If the store is damaged during a run, they say so once that has ended.
+- Those three wait for a commit that's under way. If the run can't update commits.count, or that file is
+  removed, they may wait until the run ends. They also do that before they call a store damaged.
 - If a run's changes spoil a read, the reader tries again, and the run puts off compaction until the reader
   or the job is done. So the log can grow past `--checkpoint` meanwhile.
-- A `run` or `forget` only waits for them as it begins, and only if they're reading a store whose
-  commits.count is behind its log, as after a kill, or comes from an earlier build, or if another writer
-  has just spoiled their read.
+- A `run` or `forget` only waits for readers as it begins, and only if they're reading a store whose
+  commits.count is behind its log, as after a kill, is missing or comes from an earlier build, or if their
+  first read failed.
 - If a sync fails and its phase can't be removed from the log either, that phase counts as committed, as
   it would after a kill. A power cut before the next `run` or `forget` may still lose it.
 - `forget` names every job that it can't find. A job that's already forgotten is one of those, so repeating
@@ -99,12 +100,13 @@ None.
 - A log that's damaged, cut off or missing is refused if it lacks a transaction that the store's file
   commits.count has counted. Removing that file accepts the loss of the log's end, and running the jobs
   again then makes it good. Damage before the log's last batch, and a cut in its compacted part, are
-  refused even without that file.
+  refused even without that file. Opening a log can rewrite it, however short it is, and all that it had
+  then counts as compacted. So the loss of a log's end can't always be accepted.
 - commits.count is written before each phase is reported, and synced before a job is reported complete or
   forgotten. A failure of either only prints a warning. After that, or a power cut during a job, it can be
   behind, and a store from before it existed has none. Until the next `run` or `forget`, losing the part of
   the log that it hasn't counted looks like a crash. The same goes if the file itself is damaged or lost,
-  or is restored from the same old backup as the log.
+  or is restored from the same old backup as the log, and no warning is printed for those.
 - A log that's refused is left as it is. Once its loss is accepted, the next `run` or `forget` removes
   its broken last batch, and keeps at most 256 KB of that in commits.torn.
 - Copy a store only while no `run` or `forget` is using it, or the copy's commits.count may be ahead of its log.

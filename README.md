@@ -52,11 +52,12 @@ So these jobs are still too short to be split, unless `--split` asks:
 - One in which no worker has more than one transaction left, or more than a `--phase` that's given.
 
 A few workers with little more than 10,000 between them may also go unsplit, since their turns are too
-short to reach `--threshold`.
+short to reach `--threshold`. And one long worker can lengthen the default `--phase` so much that the others
+finish in the first phase, before anything is split.
 
 | Command | What it does |
 |-|-|
-| `run STORE SCRIPT` | Runs a script, creating the store if there's none. After a kill, run it again to resume. `run --help` lists its options. |
+| `run STORE SCRIPT` | Runs a script, creating the store if there's none, unless its folder has a store named `from` in it. After a kill, run it again to resume. `run --help` lists its options. |
 | `show STORE [KEY...]` | Prints these records, or all of them in order. |
 | `percentiles STORE [KEY...]` | Prints these records' tallies, or all of them, and then pools them. See [Percentiles](#percentiles). |
 | `jobs STORE` | Prints how many transactions each job and each of its workers has committed. |
@@ -64,6 +65,10 @@ short to reach `--threshold`.
 
 The exit code is 1 for a script or a `--keep` that's refused, 2 for a wrong argument or a missing
 script, store or job, 3 if the store fails, is damaged or is in use, and 4 if output was lost.
+
+`show`, `percentiles` and `jobs` work beside a run. They print only what's committed, with every phase that
+was reported before they began, and wait for the disk if they have to. A run that's under way never waits
+for them.
 
 If a run fails or is killed, the job's next run first prints the report of the last phase that was
 committed, unless the store knows that it was printed. That report has the readings of its own time, and
@@ -84,7 +89,8 @@ is repeated.
 ## Scripts
 
 A script begins with `job NAME`. Each later line is one transaction, written
-`WORKER: OPERATION; OPERATION ...`. Blank lines, and lines that begin with `#`, are skipped.
+`WORKER: OPERATION; OPERATION ...`. Blank lines, and lines that begin with `#`, are skipped, so a worker's
+name can't begin with one. Nothing marks a script's end, so one that was cut short may still run.
 A record has a number, a list of worst cases and a tally of delays, and all three start out empty.
 
 | Operation | What it does |
@@ -149,8 +155,8 @@ counts twice:
 - If not, it resumes where it stopped. `jobs` lists it again, last, with its earlier part.
 - While another listed job has its name, it's refused.
 
-To count a script again on purpose, change it, if only by a comment. The store keeps about 40 bytes for
-each forgotten script for good, and each worker's count if it was unfinished.
+To count a script again on purpose, change it, if only by a comment. The store keeps a trace of each
+forgotten script for good. That's about 40 bytes, with each worker's count if it was unfinished.
 
 If any name isn't one that `jobs` lists, it forgets none of them, and exits with 2. It never creates a
 store. Once a job is reported forgotten, no kill or power cut brings it back, and an interrupted `forget`
@@ -231,8 +237,9 @@ They also take for granted that running the workers on several cores gives each 
   all. Only then are they dropped, and until then it prints nothing else.
 - Reading a store for `show`, `percentiles` or `jobs` succeeds only if a sync did. That the sync covers
   what they print, so that a power cut can't undo it, is only tested. So is that it was committed.
-- They only call a store damaged or missing after taking a lock that keeps writers out, and `run` and
-  `forget` read nothing until they have theirs. That the locks are held for long enough is only tested.
+- Unless its folder can't be locked, they only call a store damaged or missing after taking a lock that
+  keeps writers out. `run` and `forget` take theirs before they read commits.count. That the locks are held
+  for long enough, and so that a sound store is never refused, is only tested.
 
 ## What's checked at run time
 
@@ -273,7 +280,8 @@ overflow of a tally's count, or a pool's, which would take 2^63 delays.
 - That a reader prints a state that was committed, with every phase reported before it began, wherever
   the `run` or `forget` beside it is, and whether that goes on, fails or is killed (src/readers.tests).
   test/slow_reads.py slows down the real program's reads beside a run, if strace is there.
-- Sampling, the choice of what to split, `--checkpoint`, parsing, and two commands at once.
+- Sampling, the choice of what to split, `--checkpoint`, parsing, and two commands at once. That finished
+  work doesn't slow down later phases (test/speed.py).
 
 ## Speed
 
@@ -282,7 +290,12 @@ On four cores, two million transactions that each update three hot records take 
 and the script are held in memory, which came to 590 MB for that run. Inserting a case takes time in
 proportion to `--keep`, which starts to show beyond some thousands. A run reads the store's log twice
 before it starts, which takes 0.7 s for two million records. Reports go through the log, so a job that
-prints 150 MB of readings takes 1.7 s, of which about 0.5 s is for logging them.
+prints 150 MB of readings takes 1.7 s, of which about 0.5 s is for logging them. A phase's report is held in
+memory about five times over. Thousands of `--split` options are slow: 20,000 on a million records take 37 s.
+
+Workers that have finished cost later phases nothing. With `--phase 25`, a million one-line workers and one
+with a million lines take 5.0 s together, and 1.6 s and 3.2 s apart. After a kill, or on a store that an
+earlier build wrote last, `show`, `percentiles` and `jobs` may read the log twice, until the next run.
 
 A tally has a count for each rounded delay that it has seen, and there are about 15,000 of those in all.
 Two million delays in one record take 0.5 s, or 1.2 s if they're of every size. A `get` takes time in
