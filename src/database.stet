@@ -267,6 +267,14 @@ fn read_committed(folder: Path) -> Store? {
       or any locks.keep_writers_out(_) returned lock { lock is not none }
   }
 
+  claim before read_log(_, count) {
+    last watermarks.read(_) returned known and count == known.count
+  }
+
+  claim if succeeds {
+    last read_log(_, count) returned _ and (result?.committed else 0) >= count
+  }
+
   claim if succeeds {
     any watermarks.read(_) returned known { (result?.committed else 0) >= known.count }
   }
