@@ -47,6 +47,64 @@ test "a record can have both a number and a list" with scenarios {
   })
 }
 
+test "one store takes ties, negative peaks, totals past 64 bits, CR LF and an empty job"
+    with scenarios {
+  most = Int.max_value()
+  with_tool(() => {
+    write_file(
+      "mon",
+      """
+        job mon
+        ann: max peak -7; worst slow 95 m3
+        bob: max peak -9; worst slow 95 m1
+        ann: worst slow 40 m2
+        bob: worst slow 95 m1
+        cat: add peak 10; get peak; get slow
+
+        """,
+    )
+    expect run_command("run db mon --keep 2 --split max:peak --split worst:slow").stdout == """
+      split phase: 4 committed
+        split peak for max (asked for), rejoined 2 updates in 2 pieces
+        split slow for worst (asked for), rejoined 4 updates in 2 pieces
+        cat, line 6: waits for peak
+      joined phase: 1 committed
+        cat, line 6: peak = 3
+        cat, line 6: slow = [95 m1, 95 m1]
+      job mon is complete: 5 committed now, 0 earlier
+
+      """
+
+    write_file(
+      "tue",
+      "\u{feff}job tue\r\n\r\n# From another system.\r\n#1: add big 5\r\n"
+        + "ann: add big {most}; add big {most}; get big\r\nann: worst slow 96 m4; get slow\r\n",
+    )
+    expect run_command("run db tue --phase 1").stdout == """
+      joined phase: 1 committed
+        ann, line 5: big = 18446744073709551614
+      joined phase: 1 committed
+        ann, line 6: slow = [96 m4, 95 m1]
+      job tue is complete: 2 committed now, 0 earlier
+
+      """
+
+    write_file("wed", "job wed\nann: add peak 100\n")
+    expect run_command("run db wed --keep 3")
+      == failure(1, "this store was made with --keep 2, which can't be changed")
+    expect run_command("run db wed --split add:mars")
+      == failure(2, "can't split mars, which the script doesn't use")
+    write_file("empty", "job wed\n# No match was played.\n")
+    expect run_command("run db empty").stdout == "job wed is complete: 0 committed now, 0 earlier\n"
+
+    expect run_command("jobs db").stdout
+      == "job mon: 5 of 5 committed\n  ann: 2\n  bob: 2\n  cat: 1\njob tue: 2 of 2 committed\n  ann: 2\n"
+    expect run_command("show db slow mars peak big").stdout
+      == "slow = [96 m4, 95 m1]\nmars = none\npeak = 3\nbig = 18446744073709551614\n"
+    expect run_command("forget elsewhere mon") == failure(2, "there's no store in elsewhere")
+  })
+}
+
 test "what's refused changes nothing" with scenarios {
   with_tool(() => {
     write_file("bad", "job bad\na: add k 1\na: add k one")
