@@ -1,103 +1,14 @@
 // Keeps a store in a folder, as a write-ahead log of batches.
-import bytes { Bytes }
+import bytes
 import error
 import io
 import tasks
 import server/wal
 import ./locks
-import ./stores { Batch, Digest, Store, Trace }
+import ./logs { Entry }
+import ./stores { Batch, Digest, Store }
 import ./watermarks
 import ./worst { Keep }
-
-const log_name = "commits"
-const records_per_checkpoint_batch = 4096
-
-// A log has one `created`, and then batches. A `printed` follows the batch of a job's final phase,
-// once its report has been printed. If any job has been forgotten, a checkpoint has an `unlisted`
-// and the `traces`.
-type Entry =
-  | created(keep: Keep)
-  | batch(Batch)
-  | printed(job: Text)
-  | forgotten(jobs: Set<Text>)
-  | unlisted(transactions: Size)
-  | traces(List<(Digest, Trace)>)
-  | relisted(job: Text, digest: Digest)
-
-Entry is Bytes { is_saved = true }
-
-// Returns false if the record can't be the next in a log.
-fn replay(edit replayed: Store?, record: [u8]) -> Bool {
-  match take (bytes.try_decode<Entry>(record) else return false) {
-    :created(keep) => {
-      if replayed is not none { return false }
-      replayed = Store.new(keep)
-    }
-    :batch(batch) => {
-      edit store = replayed else return false
-      store.apply(batch)
-    }
-    :printed(job) => {
-      edit store = replayed else return false
-      store.forget_report(job)
-    }
-    :forgotten(jobs) => {
-      edit store = replayed else return false
-      store.forget_jobs(jobs)
-    }
-    :unlisted(transactions) => {
-      edit store = replayed else return false
-      store.add_unlisted(transactions)
-    }
-    :traces(traces) => {
-      edit store = replayed else return false
-      for (digest, trace) in take traces { store.add_trace(digest, trace) }
-    }
-    :relisted(job, digest) => {
-      edit store = replayed else return false
-      store.relist(job, digest)
-    }
-  }
-
-  true
-}
-
-fn log_file_size(folder: Path, number: Int) -> Int? {
-  stat = io.stat("{folder}/{log_name}.{number}") catch e {
-    fail error.other("can't read {e.unquoted()}")
-  }
-
-  stat?.size
-}
-
-// Fails if just one of the log's two files is lost, which `wal` takes for no log, or makes afresh.
-fn check_log_files(folder: Path, known: Size) {
-  (missing, other_size) = match (log_file_size(folder, 0), log_file_size(folder, 1)) {
-    (none, some(size)) => (0, size)
-    (some(size), none) => (1, size)
-    else => return
-  }
-
-  // An empty file by itself is what's left if a store's creation was interrupted.
-  if other_size > 0 or known > 0 {
-    fail error.other("the log's file {folder}/{log_name}.{missing} is missing")
-  }
-}
-
-// Replays the log without changing it. Fails if it has fewer transactions than are known of.
-fn read_log(folder: Path, known: Size) -> Store? {
-  claim if succeeds { (result?.committed else 0) >= known }
-
-  check_log_files(folder, known)
-  var replayed: Store? = none
-  wal.read(folder, log_name, record => replay(edit replayed, record)) catch e {
-    if e.cause is :missing { watermarks.check(folder, known, 0) }
-    fail e
-  }
-
-  watermarks.check(folder, known, replayed?.committed else 0)
-  replayed
-}
 
 // Only one process at a time can have a folder's Database open.
 pub unique type Database {
@@ -123,7 +34,7 @@ pub fn open(folder: Path, keep: Keep) -> Database {
 
   // Opening a log discards its broken end, so a log that's to be refused has to be found first.
   known = watermarks.read(folder).count
-  if known > 0 { _ = read_log(folder, known) } else { check_log_files(folder, known) }
+  if known > 0 { _ = logs.replay(folder, known) } else { logs.check_files(folder, known) }
   recover(folder, lock, keep, known)
 }
 
@@ -131,7 +42,7 @@ pub fn open(folder: Path, keep: Keep) -> Database {
 // fails with :missing or returns none.
 pub fn open_existing(folder: Path) -> Database? {
   claim before watermarks.read(_) { locks.lock_to_write returned _ }
-  claim before wal.open_blocking(_, _, _) { read_log returned some(_) }
+  claim before wal.open_blocking(_, _, _) { logs.replay returned some(_) }
   claim if succeeds and result is some(database) {
     wal.BlockingLog.is_ok returned true
       and any watermarks.read(_) returned known { database.store.committed >= known.count }
@@ -139,13 +50,13 @@ pub fn open_existing(folder: Path) -> Database? {
 
   lock = locks.lock_to_write(folder)
   known = watermarks.read(folder).count
-  keep = (try read_log(folder, known)).keep
+  keep = (try logs.replay(folder, known)).keep
   recover(folder, lock, keep, known)
 }
 
 fn recover(folder: Path, take lock: io.Lock, keep: Keep, known: Size) -> Database {
   var replayed: Store? = none
-  var log = wal.open_blocking(folder, log_name, record => replay(edit replayed, record))
+  var log = wal.open_blocking(folder, logs.name, entry => logs.replay_entry(edit replayed, entry))
 
   // Otherwise a power failure could undo commits that were just replayed.
   if not log.is_ok() {
@@ -225,13 +136,7 @@ pub fn Database.checkpoint_if_due(edit self, has_more_phases: Bool = false) {
   claim identical(@store, old @store)
 
   if has_more_phases and @watermark.is_compaction_put_off() { return }
-  @log.checkpoint_if_due(put => {
-    put(bytes.encode(Entry.created(@store.keep)))
-    if @store.unlisted > 0 { put(bytes.encode(Entry.unlisted(@store.unlisted))) }
-    traces = @store.traces.map((digest, trace) => (digest, copy trace))
-    if not traces.is_empty() { put(bytes.encode(Entry.traces(traces))) }
-    @store.dump(records_per_checkpoint_batch, part => put(bytes.encode(Entry.batch(part))))
-  })
+  @log.checkpoint_if_due(put => logs.write_checkpoint(@store, put))
 }
 
 // Makes the watermark durable, since there may be no later run to make up a lost count.
@@ -248,7 +153,7 @@ fn read_beside_writer(folder: Path) -> Store? {
   }
 
   known = watermarks.read(folder)
-  store = try read_log(folder, known.count)
+  store = try logs.replay(folder, known.count)
   if known.covers(store) { return store }
   loop {
     // A later writer may have committed something else in that entry's place.
@@ -267,12 +172,12 @@ fn read_committed(folder: Path) -> Store? {
       or any locks.keep_writers_out(_) returned lock { lock is not none }
   }
 
-  claim before read_log(_, count) {
+  claim before logs.replay(_, count) {
     last watermarks.read(_) returned known and count == known.count
   }
 
   claim if succeeds {
-    last read_log(_, count) returned _ and (result?.committed else 0) >= count
+    last logs.replay(_, count) returned _ and (result?.committed else 0) >= count
   }
 
   claim if succeeds {
@@ -292,7 +197,7 @@ fn read_committed(folder: Path) -> Store? {
 
     // With no writer, the log has just what the next one will recover.
     if take locks.keep_writers_out(folder) is some(_lock) {
-      return read_log(folder, watermarks.read(folder).count)
+      return logs.replay(folder, watermarks.read(folder).count)
     }
 
     _ = tasks.sleep(1ms)

@@ -10,7 +10,7 @@ fn add_to_total(edit database: Database, amount: Int) {
 // The log's files grow in large steps, so their size says little about a short log.
 fn entries_in_log() -> Int {
   var count = 0
-  wal.read("db", log_name, _ => {
+  wal.read("db", logs.name, _ => {
     count += 1
     true
   })
@@ -78,7 +78,7 @@ test "a job stays forgotten, and its transactions stay counted, in the log and i
 
   database.set_checkpoint_size(0)
   database.checkpoint_if_due()
-  wal.read("db", log_name, record => not record.contains("first"))
+  wal.read("db", logs.name, record => not record.contains("first"))
   expect read("db") == database.store
 }
 
@@ -107,16 +107,6 @@ test "a job isn't forgotten if that can't be logged" {
   Disk.write_at.answer_next(:failed(:full))
   expect database.forget_jobs(Set.of<Text>(["first"])) fails error.Error { .. }
   expect database.store.jobs.size == 2 and read("db") == database.store
-}
-
-test "a log begins with its one `created`, and holds nothing unknown" {
-  var replayed: Store? = none
-  expect not replay(edit replayed, bytes.encode(Entry.batch(Batch {})))
-  expect not replay(edit replayed, bytes.encode(Entry.forgotten(Set())))
-  expect not replay(edit replayed, bytes.encode(Entry.unlisted(1)))
-  expect replay(edit replayed, bytes.encode(Entry.created(3)))
-  expect not replay(edit replayed, bytes.encode(Entry.created(3)))
-  expect not replay(edit replayed, "junk")
 }
 
 test "a watermark that can't be read isn't taken for a missing one" {
