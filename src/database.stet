@@ -1,8 +1,8 @@
-// Keeps a store in a folder, as a write-ahead log of batches.
+// A store that's open for writing. Each change goes to the log before it's applied in memory.
+// src/readers.stet tells how other commands read the store meanwhile.
 import bytes
 import error
 import io
-import tasks
 import server/wal
 import ./locks
 import ./logs { Entry }
@@ -38,8 +38,8 @@ pub fn open(folder: Path, keep: Keep) -> Database {
   recover(folder, lock, keep, known)
 }
 
-// Recovers the store that's in the folder. If there's none, it writes nothing, and like `read` it
-// fails with :missing or returns none.
+// Recovers the store that's in the folder. If there's none, it writes nothing, and like
+// `logs.replay` it fails with :missing or returns none.
 pub fn open_existing(folder: Path) -> Database? {
   claim before watermarks.read(_) { locks.lock_to_write returned _ }
   claim before wal.open_blocking(_, _, _) { logs.replay returned some(_) }
@@ -141,80 +141,3 @@ pub fn Database.checkpoint_if_due(edit self, has_more_phases: Bool = false) {
 
 // Makes the watermark durable, since there may be no later run to make up a lost count.
 pub fn Database.close(take self) { (take @watermark).close(@store) }
-
-// Reads the log while a writer may be changing it, and waits until its last entry is committed.
-// Returns none if it can't learn that, as when the writer fails or has been killed. Its own failure
-// may be the writer's doing, and says nothing about the store.
-fn read_beside_writer(folder: Path) -> Store? {
-  claim if succeeds and result is some(store) {
-    any watermarks.read(_) returned known { store.committed >= known.count }
-      and last watermarks.read(_) returned latest
-      and latest.covers(store)
-  }
-
-  known = watermarks.read(folder)
-  store = try logs.replay(folder, known.count)
-  if known.covers(store) { return store }
-  loop {
-    // A later writer may have committed something else in that entry's place.
-    latest = watermarks.read(folder)
-    if latest != known and not latest.has_writer_of(known) { return none }
-    if latest.covers(store) { return store }
-    if not locks.has_writer(folder) { return none }
-    _ = tasks.sleep(1ms)
-  }
-}
-
-fn read_committed(folder: Path) -> Store? {
-  // Beside a writer, a sound store can look damaged or missing. So only this lock can settle that.
-  claim if fails or result is none {
-    locks.keep_writers_out failed
-      or any locks.keep_writers_out(_) returned lock { lock is not none }
-  }
-
-  claim before logs.replay(_, count) {
-    last watermarks.read(_) returned known and count == known.count
-  }
-
-  claim if succeeds {
-    last logs.replay(_, count) returned _ and (result?.committed else 0) >= count
-  }
-
-  claim if succeeds {
-    any watermarks.read(_) returned known { (result?.committed else 0) >= known.count }
-  }
-
-  var has_failed = false
-  loop {
-    // Without this, a slow reader might never get through the log between two compactions.
-    _reprieve = if has_failed { watermarks.put_off_compaction(folder) } else { none }
-    confirmed = read_beside_writer(folder) catch _ {
-      has_failed = true
-      none
-    }
-
-    if confirmed is not none { return confirmed }
-
-    // With no writer, the log has just what the next one will recover.
-    if take locks.keep_writers_out(folder) is some(_lock) {
-      return logs.replay(folder, watermarks.read(folder).count)
-    }
-
-    _ = tasks.sleep(1ms)
-  }
-}
-
-// Reads what's committed, and changes nothing. Returns none if the store's creation was
-// interrupted.
-pub fn read(folder: Path) -> Store? {
-  claim if succeeds { io.sync_tree returned _ }
-  claim if succeeds {
-    any watermarks.read(_) returned known { (result?.committed else 0) >= known.count }
-  }
-
-  store = read_committed(folder)
-
-  // A writer may have been killed before a sync, and what's returned has to outlast a power cut.
-  io.sync_tree(folder) catch e { fail error.other("can't sync {e.unquoted()}") }
-  store
-}

@@ -1,4 +1,5 @@
 import system { FakeDisk }
+import ./readers { read_and_sync }
 import ./stores { Job }
 
 with Fs, Disk, FileInfo, FileControl = FakeDisk.new()
@@ -23,7 +24,7 @@ test "pieces are rejoined once, both live and from the log" {
   add_to_total(edit database, 5)
   add_to_total(edit database, 6)
   expect database.store.record("total").number == 11
-  expect read("db") == database.store
+  expect read_and_sync("db") == database.store
 }
 
 test "checkpoints keep the log small, and lose nothing" {
@@ -35,7 +36,7 @@ test "checkpoints keep the log small, and lose nothing" {
   }
 
   expect entries_in_log() < 10
-  expect read("db") == database.store and database.store.record("total").number == 300
+  expect read_and_sync("db") == database.store and database.store.record("total").number == 300
 }
 
 test "a reader can put off a compaction, but not a commit, until it's done or the job is" {
@@ -60,7 +61,7 @@ test "a batch that can't be logged isn't applied" {
   Disk.write_at.answer_next(:failed(:full))
   expect add_to_total(edit database, 6) fails error.Error { .. }
   expect database.store.record("total").number == 5
-  expect read("db") == database.store
+  expect read_and_sync("db") == database.store
 }
 
 fn open_with_two_jobs() -> Database {
@@ -74,12 +75,12 @@ test "a job stays forgotten, and its transactions stay counted, in the log and i
   var database = open_with_two_jobs()
   database.forget_jobs(Set.of<Text>(["first"]))
   expect database.store.jobs.keys() == ["second"] and database.store.committed == 9
-  expect read("db") == database.store
+  expect read_and_sync("db") == database.store
 
   database.set_checkpoint_size(0)
   database.checkpoint_if_due()
   wal.read("db", logs.name, record => not record.contains("first"))
-  expect read("db") == database.store
+  expect read_and_sync("db") == database.store
 }
 
 test "a job that's listed again has its counts, from the log and from a checkpoint" {
@@ -89,7 +90,8 @@ test "a job that's listed again has its counts, from the log and from a checkpoi
   database.checkpoint_if_due()
   database.relist("first", [7; 32])
   expect database.store.jobs.keys() == ["second", "first"] and database.store.committed == 9
-  expect database.store.jobs["first"].committed_count() == 4 and read("db") == database.store
+  expect database.store.jobs["first"].committed_count() == 4
+    and read_and_sync("db") == database.store
 }
 
 test "a log in which an earlier program began a forgotten script afresh has the later counts" {
@@ -97,7 +99,7 @@ test "a log in which an earlier program began a forgotten script afresh has the 
   database.forget_jobs(Set.of<Text>(["first"]))
   job = Job { digest: [7; 32], total: 9, committed: Map.of_pairs([("ann", 1)]) }
   database.commit(Batch { jobs: [("first", job)] })
-  store = read("db") else panic("there's a store")
+  store = read_and_sync("db") else panic("there's a store")
   expect store.committed == 10 and store.jobs["first"] == job
   expect store.trace("first", job.digest) is none
 }
@@ -106,11 +108,11 @@ test "a job isn't forgotten if that can't be logged" {
   var database = open_with_two_jobs()
   Disk.write_at.answer_next(:failed(:full))
   expect database.forget_jobs(Set.of<Text>(["first"])) fails error.Error { .. }
-  expect database.store.jobs.size == 2 and read("db") == database.store
+  expect database.store.jobs.size == 2 and read_and_sync("db") == database.store
 }
 
 test "a watermark that can't be read isn't taken for a missing one" {
   open("db", 3).close()
   Fs.denied = ["db/commits.count"]
-  expect read("db") fails error.Error { .. }
+  expect read_and_sync("db") fails error.Error { .. }
 }

@@ -1,4 +1,5 @@
 import system { FakeDisk }
+import ./readers
 
 with Fs, Disk, FileInfo, FileControl = FakeDisk.new()
 
@@ -21,7 +22,7 @@ test "a worker sees its own updates, in order, and those of earlier jobs" {
   expect run_script(edit db, "job a\nw: get k; add k 2; get k\nw: max k 7\nw: get k", 2)
     == [none, 2, 7]
   expect run_script(edit db, "job b\nw: add k 1; get k", 2) == [8]
-  expect database.read("db") == db.store
+  expect readers.read_and_sync("db") == db.store
 }
 
 test "a job that was stopped goes on where it left off, and then does nothing more" {

@@ -11,6 +11,7 @@ import ./pins { Pin }
 import ./planner { Policy, Threshold }
 import ./pools
 import ./queries { Percent, Query }
+import ./readers
 import ./reports
 import ./scripts { Script }
 import ./stores { Store }
@@ -181,7 +182,7 @@ fn lookup_failure(folder: cli.File, e: error.Error) -> Failure {
 }
 
 fn read_store(folder: cli.File) -> Store {
-  store = database.read(folder.path()) catch e { fail lookup_failure(folder, e) }
+  store = readers.read_and_sync(folder.path()) catch e { fail lookup_failure(folder, e) }
   store else fail no_store(folder)
 }
 
