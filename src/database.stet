@@ -7,14 +7,14 @@ import server/wal
 import ./locks
 import ./logs { Entry }
 import ./stores { Batch, Digest, Store }
-import ./watermarks
+import ./watermarks { Watermark }
 import ./worst { Keep }
 
 // Only one process at a time can have a folder's Database open.
 pub unique type Database {
   pub readonly store: Store,
   log: wal.BlockingLog,
-  watermark: watermarks.Writer,
+  watermark_file: watermarks.Writer,
   lock: io.Lock,
 }
 
@@ -23,7 +23,7 @@ pub fn open(folder: Path, keep: Keep) -> Database {
   claim before watermarks.read(_) { locks.lock_to_write returned _ }
   claim if succeeds { wal.BlockingLog.is_ok returned true }
   claim if succeeds {
-    any watermarks.read(_) returned known { result.store.committed >= known.count }
+    any watermarks.read(_) returned watermark { result.store.committed >= watermark.count }
   }
 
   (if not io.exists(folder) { io.make_private_folders(folder) }) catch e {
@@ -33,9 +33,14 @@ pub fn open(folder: Path, keep: Keep) -> Database {
   lock = locks.lock_to_write(folder)
 
   // Opening a log discards its broken end, so a log that's to be refused has to be found first.
-  known = watermarks.read(folder).count
-  if known > 0 { _ = logs.replay(folder, known) } else { logs.check_files(folder, known) }
-  recover(folder, lock, keep, known)
+  watermark = watermarks.read(folder)
+  if watermark.count > 0 {
+    _ = logs.replay(folder, watermark)
+  } else {
+    logs.check_files(folder, watermark)
+  }
+
+  recover(folder, lock, keep, watermark)
 }
 
 // Recovers the store that's in the folder. If there's none, it writes nothing, and like
@@ -45,16 +50,16 @@ pub fn open_existing(folder: Path) -> Database? {
   claim before wal.open_blocking(_, _, _) { logs.replay returned some(_) }
   claim if succeeds and result is some(database) {
     wal.BlockingLog.is_ok returned true
-      and any watermarks.read(_) returned known { database.store.committed >= known.count }
+      and any watermarks.read(_) returned watermark { database.store.committed >= watermark.count }
   }
 
   lock = locks.lock_to_write(folder)
-  known = watermarks.read(folder).count
-  keep = (try logs.replay(folder, known)).keep
-  recover(folder, lock, keep, known)
+  watermark = watermarks.read(folder)
+  keep = (try logs.replay(folder, watermark)).keep
+  recover(folder, lock, keep, watermark)
 }
 
-fn recover(folder: Path, take lock: io.Lock, keep: Keep, known: Size) -> Database {
+fn recover(folder: Path, take lock: io.Lock, keep: Keep, watermark: Watermark) -> Database {
   var replayed: Store? = none
   var log = wal.open_blocking(folder, logs.name, entry => logs.replay_entry(edit replayed, entry))
 
@@ -63,11 +68,11 @@ fn recover(folder: Path, take lock: io.Lock, keep: Keep, known: Size) -> Databas
     fail error.other("there's no room on the disk to recover the log")
   }
 
-  watermarks.check(folder, known, replayed?.committed else 0)
+  watermark.check(folder, replayed?.committed else 0)
   if replayed is none { log.append(bytes.encode(Entry.created(keep))) }
   store = replayed else Store.new(keep)
-  watermark = watermarks.open(folder, store)
-  Database { store, log, watermark, lock }
+  watermark_file = watermarks.open(folder, store)
+  Database { store, log, watermark_file, lock }
 }
 
 // The log is compacted once it has grown by this much, or by the store's size if that's more.
@@ -90,7 +95,7 @@ pub fn Database.commit(edit self, take batch: Batch) {
   entry = Entry.batch(batch)
   @log.append(bytes.encode(entry))
   if take entry is :batch(logged) { @store.apply(logged) }
-  @watermark.set(@store)
+  @watermark_file.set(@store)
 }
 
 // Drops a report that has been printed. Only a job's final one costs a sync, since in the log any
@@ -120,14 +125,14 @@ pub fn Database.forget_jobs(edit self, names: Set<Text>) {
 
   @log.append(bytes.encode(Entry.forgotten(names)))
   @store.forget_jobs(names)
-  @watermark.set(@store)
+  @watermark_file.set(@store)
 }
 
 // Lists a forgotten job again, so that it can be resumed.
 pub fn Database.relist(edit self, job: Str, digest: Digest) {
   @log.append(bytes.encode(Entry.relisted(job, digest)))
   @store.relist(job, digest)
-  @watermark.set(@store)
+  @watermark_file.set(@store)
 }
 
 // Call this after dropping a report, or the checkpoint keeps a copy of it. If the job has more
@@ -135,9 +140,9 @@ pub fn Database.relist(edit self, job: Str, digest: Digest) {
 pub fn Database.checkpoint_if_due(edit self, has_more_phases: Bool = false) {
   claim identical(@store, old @store)
 
-  if has_more_phases and @watermark.is_compaction_put_off() { return }
+  if has_more_phases and @watermark_file.is_compaction_put_off() { return }
   @log.checkpoint_if_due(put => logs.write_checkpoint(@store, put))
 }
 
 // Makes the watermark durable, since there may be no later run to make up a lost count.
-pub fn Database.close(take self) { (take @watermark).close(@store) }
+pub fn Database.close(take self) { (take @watermark_file).close(@store) }

@@ -4,7 +4,7 @@ import error
 import io
 import server/wal
 import ./stores { Batch, Digest, Store, Trace }
-import ./watermarks
+import ./watermarks { Watermark }
 import ./worst { Keep }
 
 pub const name = "commits"
@@ -83,7 +83,7 @@ fn file_size(folder: Path, number: Int) -> Int? {
 }
 
 // Fails if just one of the log's two files is lost, which `wal` takes for no log, or makes afresh.
-pub fn check_files(folder: Path, known: Size) {
+pub fn check_files(folder: Path, watermark: Watermark) {
   (missing, other_size) = match (file_size(folder, 0), file_size(folder, 1)) {
     (none, some(size)) => (0, size)
     (some(size), none) => (1, size)
@@ -91,23 +91,23 @@ pub fn check_files(folder: Path, known: Size) {
   }
 
   // An empty file by itself is what's left if a store's creation was interrupted.
-  if other_size > 0 or known > 0 {
+  if other_size > 0 or watermark.count > 0 {
     fail error.other("the log's file {folder}/{name}.{missing} is missing")
   }
 }
 
-// Replays the log without changing it. Fails if it has fewer transactions than are known of, or
-// with :missing if there's no log. Returns none if the store's creation was interrupted.
-pub fn replay(folder: Path, known: Size) -> Store? {
-  claim if succeeds { (result?.committed else 0) >= known }
+// Replays the log without changing it. Fails if it falls short of the watermark, or else with
+// :missing if there's no log. Returns none if the store's creation was interrupted.
+pub fn replay(folder: Path, watermark: Watermark) -> Store? {
+  claim if succeeds { (result?.committed else 0) >= watermark.count }
 
-  check_files(folder, known)
+  check_files(folder, watermark)
   var replayed: Store? = none
   wal.read(folder, name, encoded => replay_entry(edit replayed, encoded)) catch e {
-    if e.cause is :missing { watermarks.check(folder, known, 0) }
+    if e.cause is :missing { watermark.check(folder, 0) }
     fail e
   }
 
-  watermarks.check(folder, known, replayed?.committed else 0)
+  watermark.check(folder, replayed?.committed else 0)
   replayed
 }

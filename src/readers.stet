@@ -27,18 +27,18 @@ import ./watermarks
 // writer's doing, and says nothing about the store.
 fn try_without_lock(folder: Path) -> Store? {
   claim if succeeds and result is some(store) {
-    any watermarks.read(_) returned known { store.committed >= known.count }
+    any watermarks.read(_) returned watermark { store.committed >= watermark.count }
       and last watermarks.read(_) returned latest
       and latest.covers(store)
   }
 
-  known = watermarks.read(folder)
-  store = try logs.replay(folder, known.count)
-  if known.covers(store) { return store }
+  watermark = watermarks.read(folder)
+  store = try logs.replay(folder, watermark)
+  if watermark.covers(store) { return store }
   loop {
     // A later writer may have committed something else in that entry's place.
     latest = watermarks.read(folder)
-    if latest != known and not latest.has_writer_of(known) { return none }
+    if latest != watermark and not latest.has_writer_of(watermark) { return none }
     if latest.covers(store) { return store }
     if not locks.has_writer(folder) { return none }
     _ = tasks.sleep(1ms)
@@ -53,16 +53,16 @@ fn retry_until_settled(folder: Path) -> Store? {
       or any locks.keep_writers_out(_) returned lock { lock is not none }
   }
 
-  claim before logs.replay(_, count) {
-    last watermarks.read(_) returned known and count == known.count
+  claim before logs.replay(_, watermark) {
+    last watermarks.read(_) returned latest and watermark == latest
   }
 
   claim if succeeds {
-    last logs.replay(_, count) returned _ and (result?.committed else 0) >= count
+    last logs.replay(_, watermark) returned _ and (result?.committed else 0) >= watermark.count
   }
 
   claim if succeeds {
-    any watermarks.read(_) returned known { (result?.committed else 0) >= known.count }
+    any watermarks.read(_) returned watermark { (result?.committed else 0) >= watermark.count }
   }
 
   var has_failed = false
@@ -78,7 +78,7 @@ fn retry_until_settled(folder: Path) -> Store? {
 
     // With no writer, the log has just what the next one will recover.
     if take locks.keep_writers_out(folder) is some(_lock) {
-      return logs.replay(folder, watermarks.read(folder).count)
+      return logs.replay(folder, watermarks.read(folder))
     }
 
     _ = tasks.sleep(1ms)
@@ -90,7 +90,7 @@ fn retry_until_settled(folder: Path) -> Store? {
 pub fn read_and_sync(folder: Path) -> Store? {
   claim if succeeds { io.sync_tree returned _ }
   claim if succeeds {
-    any watermarks.read(_) returned known { (result?.committed else 0) >= known.count }
+    any watermarks.read(_) returned watermark { (result?.committed else 0) >= watermark.count }
   }
 
   store = retry_until_settled(folder)

@@ -28,6 +28,17 @@ pub fn Watermark.has_writer_of(self, other: Watermark) -> Bool {
   @writer != 0 and @writer == other.writer
 }
 
+// Fails if the log gave fewer transactions than this.
+pub fn Watermark.check(self, folder: Path, found: Size) {
+  claim fails == (found < @count)
+
+  if found < @count {
+    fail error.other(
+      "the log is damaged: it has {found} of the {@count} transactions that were committed. To go on without the rest, remove {folder}/{file_name}"
+    )
+  }
+}
+
 const part_size = 16
 
 // The second half is a check on the first. A torn write fails it, and so does a file of zeros.
@@ -57,17 +68,6 @@ pub fn read(folder: Path) -> Watermark {
 
   parts = contents.chunks(part_size).map(part => decode(part))
   Watermark { count: parts[0], jobs: parts[1], writer: parts[2] }
-}
-
-// Fails if the log gave fewer transactions than its watermark.
-pub fn check(folder: Path, watermark: Size, found: Size) {
-  claim fails == (found < watermark)
-
-  if found < watermark {
-    fail error.other(
-      "the log is damaged: it has {found} of the {watermark} transactions that were committed. To go on without the rest, remove {folder}/{file_name}"
-    )
-  }
 }
 
 // Asks the writer not to compact the log until the result is dropped. Returns none if it can't.
