@@ -18,45 +18,54 @@ pub unique type Database {
   lock: io.Lock,
 }
 
-// Recovers the store that's in the folder. If there's none, it creates one with this `keep`.
-pub fn open(folder: Path, keep: Keep) -> Database {
+// What `open` does if the folder has no store. To refuse is to fail with :missing, having written
+// nothing.
+pub type IfMissing = create(keep: Keep) | refuse
+
+// Recovers the store that's in the folder.
+pub fn open(folder: Path, if_missing: IfMissing) -> Database {
   claim before watermarks.read(_) { locks.lock_to_write returned _ }
+  claim before wal.open_blocking(_, _, _) {
+    if_missing is :create(_) or logs.replay returned some(_)
+  }
+
   claim if succeeds { wal.BlockingLog.is_ok returned true }
   claim if succeeds {
     any watermarks.read(_) returned watermark { result.store.committed >= watermark.count }
   }
 
-  (if not io.exists(folder) { io.make_private_folders(folder) }) catch e {
-    fail error.other("can't make {e.unquoted()}")
-  }
-
+  if if_missing is :create(_) { make_folder(folder) }
   lock = locks.lock_to_write(folder)
-
-  // Opening a log discards its broken end, so a log that's to be refused has to be found first.
   watermark = watermarks.read(folder)
-  if watermark.count > 0 {
-    _ = logs.replay(folder, watermark)
-  } else {
-    logs.check_files(folder, watermark)
-  }
-
+  keep = inspect_log(folder, watermark, if_missing)
   recover(folder, lock, keep, watermark)
 }
 
-// Recovers the store that's in the folder. If there's none, it writes nothing, and like
-// `logs.replay` it fails with :missing or returns none.
-pub fn open_existing(folder: Path) -> Database? {
-  claim before watermarks.read(_) { locks.lock_to_write returned _ }
-  claim before wal.open_blocking(_, _, _) { logs.replay returned some(_) }
-  claim if succeeds and result is some(database) {
-    wal.BlockingLog.is_ok returned true
-      and any watermarks.read(_) returned watermark { database.store.committed >= watermark.count }
+fn make_folder(folder: Path) {
+  (if not io.exists(folder) { io.make_private_folders(folder) }) catch e {
+    fail error.other("can't make {e.unquoted()}")
   }
+}
 
-  lock = locks.lock_to_write(folder)
-  watermark = watermarks.read(folder)
-  keep = (try logs.replay(folder, watermark)).keep
-  recover(folder, lock, keep, watermark)
+// Opening a log creates it, or discards its broken end, so one that's to be refused has to be found
+// first. Returns the `keep` to use if the log is then empty.
+fn inspect_log(folder: Path, watermark: Watermark, if_missing: IfMissing) -> Keep {
+  match if_missing {
+    :create(keep) => {
+      // No log falls short of a watermark of 0, so that spares a replay.
+      if watermark.count > 0 {
+        _ = logs.replay(folder, watermark)
+      } else {
+        logs.check_files(folder, watermark)
+      }
+
+      keep
+    }
+    :refuse => {
+      logs.replay(folder, watermark)?.keep
+        else fail error.failed("the store's creation was interrupted", :missing, :system)
+    }
+  }
 }
 
 fn recover(folder: Path, take lock: io.Lock, keep: Keep, watermark: Watermark) -> Database {

@@ -20,7 +20,7 @@ fn entries_in_log() -> Int {
 }
 
 test "pieces are rejoined once, both live and from the log" {
-  var database = open("db", 3)
+  var database = open("db", :create(3))
   add_to_total(edit database, 5)
   add_to_total(edit database, 6)
   expect database.store.record("total").number == 11
@@ -28,7 +28,7 @@ test "pieces are rejoined once, both live and from the log" {
 }
 
 test "checkpoints keep the log small, and lose nothing" {
-  var database = open("db", 3)
+  var database = open("db", :create(3))
   database.set_checkpoint_size(100)
   for _ in 0..300 {
     add_to_total(edit database, 1)
@@ -40,7 +40,7 @@ test "checkpoints keep the log small, and lose nothing" {
 }
 
 test "a reader can put off a compaction, but not a commit, until it's done or the job is" {
-  var database = open("db", 3)
+  var database = open("db", :create(3))
   database.set_checkpoint_size(0)
   reprieve = watermarks.put_off_compaction("db")
   for _ in 0..20 {
@@ -56,7 +56,7 @@ test "a reader can put off a compaction, but not a commit, until it's done or th
 }
 
 test "a batch that can't be logged isn't applied" {
-  var database = open("db", 3)
+  var database = open("db", :create(3))
   add_to_total(edit database, 5)
   Disk.write_at.answer_next(:failed(:full))
   expect add_to_total(edit database, 6) fails error.Error { .. }
@@ -65,7 +65,7 @@ test "a batch that can't be logged isn't applied" {
 }
 
 fn open_with_two_jobs() -> Database {
-  var database = open("db", 3)
+  var database = open("db", :create(3))
   job = Job { digest: [7; 32], total: 9, committed: Map.of_pairs([("ann", 4)]) }
   database.commit(Batch { jobs: [("first", job), ("second", job)] })
   database
@@ -112,7 +112,7 @@ test "a job isn't forgotten if that can't be logged" {
 }
 
 test "a watermark that can't be read isn't taken for a missing one" {
-  open("db", 3).close()
+  open("db", :create(3)).close()
   Fs.denied = ["db/commits.count"]
   expect read_and_sync("db") fails error.Error { .. }
 }

@@ -146,7 +146,7 @@ fn run(folder: Path, script: Script, options: RunOptions) {
   claim if succeeds { io.write_stdout never failed }
 
   policy = policy_for(script, options)
-  var db = database.open(folder, options.keep else default_keep) catch e {
+  var db = database.open(folder, if_missing: :create(options.keep else default_keep)) catch e {
     if is_file_in_the_way(folder) { fail Failure.unusable("a store has to be in a folder") }
     fail store_failure(e)
   }
@@ -210,8 +210,10 @@ fn forget(folder: cli.File, names: [Text]) {
 
   claim if succeeds { Database.forget_jobs returned _ }
 
-  opened = database.open_existing(folder.path()) catch e { fail lookup_failure(folder, e) }
-  var db = opened else fail no_store(folder)
+  var db = database.open(folder.path(), if_missing: :refuse) catch e {
+    fail lookup_failure(folder, e)
+  }
+
   jobs = Set.of(names)
   unknown = jobs.keys().filter(job => not db.store.jobs.has(job))
   if not unknown.is_empty() {
