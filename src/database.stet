@@ -87,6 +87,13 @@ fn recover(folder: Path, take lock: io.Lock, keep: Keep, watermark: Watermark) -
 // The log is compacted once it has grown by this much, or by the store's size if that's more.
 pub fn Database.set_checkpoint_size(edit self, size: Size) { @log.set_checkpoint_size(size) }
 
+// Every change that a reader can see is made here, in the order that readers rely on.
+fn Database.log_and_apply(edit self, take entry: Entry) {
+  @log.append(bytes.encode(entry))
+  entry.apply_to(edit @store)
+  @watermark_file.set(@store)
+}
+
 // Makes the batch durable, and only then applies it, which rejoins its pieces. So a kill during the
 // rejoin loses nothing but memory, and the next `open` rejoins the same pieces from the log.
 pub fn Database.commit(edit self, take batch: Batch) {
@@ -101,10 +108,7 @@ pub fn Database.commit(edit self, take batch: Batch) {
   claim @store.keep == old @store.keep
   claim if succeeds { wal.BlockingLog.append returned _ } else { identical(@store, old @store) }
 
-  entry = Entry.batch(batch)
-  @log.append(bytes.encode(entry))
-  if take entry is :batch(logged) { @store.apply(logged) }
-  @watermark_file.set(@store)
+  @log_and_apply(:batch(batch))
 }
 
 // Drops a report that has been printed. Only a job's final one costs a sync, since in the log any
@@ -132,16 +136,12 @@ pub fn Database.forget_jobs(edit self, names: Set<Text>) {
   claim identical(@store.records, old @store.records)
   claim before watermarks.Writer.set(_, _) { wal.BlockingLog.append returned _ }
 
-  @log.append(bytes.encode(Entry.forgotten(names)))
-  @store.forget_jobs(names)
-  @watermark_file.set(@store)
+  @log_and_apply(:forgotten(names))
 }
 
 // Lists a forgotten job again, so that it can be resumed.
 pub fn Database.relist(edit self, job: Str, digest: Digest) {
-  @log.append(bytes.encode(Entry.relisted(job, digest)))
-  @store.relist(job, digest)
-  @watermark_file.set(@store)
+  @log_and_apply(:relisted(job, digest))
 }
 
 // Call this after dropping a report, or the checkpoint keeps a copy of it. If the job has more

@@ -29,37 +29,28 @@ pub type Entry =
 
 pub Entry is Bytes { is_saved = true }
 
+// Makes the entry's change, whether it has just been logged or is being replayed.
+pub fn Entry.apply_to(take self, edit store: Store) {
+  match take self {
+    :created(_) => panic("a store is created before anything is applied to it")
+    :batch(batch) => store.apply(batch)
+    :printed(job) => store.forget_report(job)
+    :forgotten(jobs) => store.forget_jobs(jobs)
+    :unlisted(transactions) => store.add_unlisted(transactions)
+    :traces(traces) => for (digest, trace) in take traces { store.add_trace(digest, trace) }
+    :relisted(job, digest) => store.relist(job, digest)
+  }
+}
+
 // Returns false if these bytes can't be the next entry in a log.
 pub fn replay_entry(edit replayed: Store?, encoded: [u8]) -> Bool {
-  match take (bytes.try_decode<Entry>(encoded) else return false) {
-    :created(keep) => {
-      if replayed is not none { return false }
-      replayed = Store.new(keep)
-    }
-    :batch(batch) => {
-      edit store = replayed else return false
-      store.apply(batch)
-    }
-    :printed(job) => {
-      edit store = replayed else return false
-      store.forget_report(job)
-    }
-    :forgotten(jobs) => {
-      edit store = replayed else return false
-      store.forget_jobs(jobs)
-    }
-    :unlisted(transactions) => {
-      edit store = replayed else return false
-      store.add_unlisted(transactions)
-    }
-    :traces(traces) => {
-      edit store = replayed else return false
-      for (digest, trace) in take traces { store.add_trace(digest, trace) }
-    }
-    :relisted(job, digest) => {
-      edit store = replayed else return false
-      store.relist(job, digest)
-    }
+  entry = bytes.try_decode<Entry>(encoded) else return false
+  if entry is :created(keep) {
+    if replayed is not none { return false }
+    replayed = Store.new(keep)
+  } else {
+    edit store = replayed else return false
+    entry.apply_to(edit store)
   }
 
   true
