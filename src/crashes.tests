@@ -3,7 +3,7 @@
 import sim { Sim }
 import tasks
 import server/scenarios { check_all_or_nothing, power_loss, remove_file, run_command, write_file }
-import ./main
+import ./harness { Files, with_tool }
 import ./model { tally_text }
 import ./probes { interleaved, log_files, logged_entries }
 
@@ -23,9 +23,7 @@ const script = """
 const run_job =
   "run db script --phase 1 --split add:split --split worst:slow --split max:peak --split tally:lag"
 
-fn with_tool(scene: fn()) {
-  scenarios.run(main.main, autostart: false, files: [("script", script)], scene)
-}
+const files: Files = [("script", script)]
 
 fn lag_after(ann: Size, bob: Size) -> Text {
   tally_text([1001, 30, 3001][..ann] + [1002, 2002, 0][..bob])
@@ -51,7 +49,7 @@ test "whatever fails, each commit is applied once, and none that was reported is
     with scenarios {
   set_time_limit(120s)
   checkpoint = each("", " --checkpoint 1")
-  with_tool(() => {
+  with_tool(files, () => {
     printed = simulate(() => run_command(run_job + checkpoint).stdout)
     if not Sim.has_faults() {
       expect (logged_entries("tally") < printed.count("phase: ")) == (checkpoint != "")
@@ -74,7 +72,7 @@ test "however a job came to finish, the loss of any of it is noticed, even after
     with scenarios {
   set_time_limit(120s)
   checkpoint = each("", " --checkpoint 1")
-  with_tool(() => {
+  with_tool(files, () => {
     _ = simulate(() => run_command(run_job + checkpoint))
     expect run_command(run_job + checkpoint).exit_code == 0
     power_loss()
@@ -84,7 +82,7 @@ test "however a job came to finish, the loss of any of it is noticed, even after
 }
 
 test "a split phase is kept whole or not at all, even if its recovery fails too" with scenarios {
-  with_tool(() => {
+  with_tool(files, () => {
     expect run_command(run_job).exit_code == 0
     write_file(
       "more",
@@ -98,7 +96,7 @@ test "a split phase is kept whole or not at all, even if its recovery fails too"
 
 test "two runs of a job at once don't count anything twice, and a reader sees whole phases"
     with scenarios {
-  with_tool(() => {
+  with_tool(files, () => {
     write_file("empty", "job empty")
     expect run_command("run db empty").exit_code == 0
     commands = [
@@ -131,7 +129,7 @@ test "two runs of a job at once don't count anything twice, and a reader sees wh
 }
 
 test "a commit that was shown after a kill survives a power cut" with scenarios {
-  with_tool(() => {
+  with_tool(files, () => {
     _ = simulate(replay: "crash(Disk.sync, 4)", () => run_command(run_job))
     expect run_command("show db").stdout == records_after(1, 1)
     power_loss()
@@ -188,7 +186,7 @@ test "a fault in a split that conflicts caused loses nothing and repeats nothing
   call = each(1..=last_call)
   fault = each("crash({operation}, {call})", "error({operation}, {call}, failed(full))")
   command = "run db rivals --phase 10 --sample 1 --threshold 1{checkpoint}"
-  with_tool(() => {
+  with_tool(files, () => {
     write_file("rivals", rivals_script())
     printed = simulate(replay: "{interleaved}, {fault}", () => run_command(command).stdout)
     if each(false, true) { power_loss() }

@@ -1,10 +1,10 @@
 // Forgetting jobs, through the real main on a simulated machine.
 import sim { Sim }
 import server/scenarios {
-  CommandResult, check_all_or_nothing, check_concurrent, power_loss, read_file_bytes, remove_file,
-  run_command, start_command, write_file,
+  check_all_or_nothing, check_concurrent, power_loss, read_file_bytes, remove_file, run_command,
+  write_file,
 }
-import ./main
+import ./harness { Files, exit_code_without_output, failure, lose_output, output_of, with_tool }
 import ./probes { log_files, read_log }
 
 const monday = """
@@ -25,24 +25,10 @@ const tuesday = """
 const nightly_listed = "job nightly: 3 of 3 committed\n  ann: 2\n  bob: 1\n"
 const audit_listed = "job audit: 1 of 1 committed\n  cat: 1\n"
 
-fn with_tool(scene: fn()) {
-  scenarios.run(
-    main.main,
-    autostart: false,
-    files: [("mon", monday), ("audit", audit), ("tue", tuesday)],
-    scene,
-  )
-}
-
-// Returns what a command prints, and expects it to succeed.
-fn output_of(command: Str) -> Text {
-  ran = run_command(command)
-  expect ran.exit_code == 0
-  ran.stdout
-}
+const files: Files = [("mon", monday), ("audit", audit), ("tue", tuesday)]
 
 fn with_two_jobs(scene: fn()) {
-  with_tool(() => {
+  with_tool(files, () => {
     expect output_of("run db mon")
       == "joined phase: 3 committed\njob nightly is complete: 3 committed now, 0 earlier\n"
     expect output_of("run db audit") == """
@@ -53,16 +39,6 @@ fn with_two_jobs(scene: fn()) {
       """
     scene()
   })
-}
-
-fn failure(exit_code: Int, message: Str) -> CommandResult {
-  CommandResult { exit_code, stderr: "hotsplit: {message}\n" }
-}
-
-fn lose_output(command: Str) {
-  process = start_command(command)
-  process.close_output()
-  expect process.wait_for_exit(1m) == 4
 }
 
 test "a forgotten job's name is free again, and its records stay" with scenarios {
@@ -100,7 +76,7 @@ test "a finished script that's forgotten commits nothing, and its name stays fre
 
 test "an unfinished script that's forgotten resumes, and is listed last with its earlier part"
     with scenarios {
-  with_tool(() => {
+  with_tool(files, () => {
     lose_output("run db mon --phase 1")
     _ = output_of("run db audit")
     _ = output_of("forget db nightly")
@@ -115,7 +91,7 @@ test "a forgotten script is known by its exact text, after compaction and anothe
     with scenarios {
   script = "job nightly\nann: add n 5; tally t 87\nbob: add n 2; worst slow 95 m2\n"
   first_run = "joined phase: 2 committed\njob nightly is complete: 2 committed now, 0 earlier\n"
-  with_tool(() => {
+  with_tool(files, () => {
     write_file("mon", script)
     write_file("tue", "job nightly\nann: add n 100; get n\n")
     write_file("again", script + "# Count it again, on purpose.\n")
@@ -151,7 +127,7 @@ test "each name that isn't listed is named, and no job is forgotten" with scenar
 }
 
 test "a job whose name looks like an option is forgotten after --" with scenarios {
-  with_tool(() => {
+  with_tool(files, () => {
     write_file("dash", "job --help\nann: add k 1")
     _ = output_of("run db dash")
     expect output_of("forget db -- --help") == "job --help is forgotten\n"
@@ -160,7 +136,7 @@ test "a job whose name looks like an option is forgotten after --" with scenario
 
 test "forget never creates a store" with scenarios {
   path = each("new", "new/db", "other", "mon", "mon/db")
-  with_tool(() => {
+  with_tool(files, () => {
     write_file("other/notes", "")
     expect run_command("forget {path} nightly") == failure(2, "there's no store in {path}")
     for ending in ["0", "1", "count"] { expect read_file_bytes("{path}/commits.{ending}") is none }
@@ -169,7 +145,7 @@ test "forget never creates a store" with scenarios {
 
 test "nor does it finish one whose creation was interrupted" with scenarios {
   call = each(1..=2)
-  with_tool(() => {
+  with_tool(files, () => {
     _ = simulate(replay: "crash(Disk.write_at, {call})", () => run_command("run db mon"))
     before = log_files.map(path => read_file_bytes(path))
     expect run_command("forget db nightly") == failure(2, "there's no store in db")
@@ -187,7 +163,7 @@ test "a job is forgotten even if the line that says so is lost" with scenarios {
 
 // This leaves `watch` unfinished and `audit` finished, each with a report that wasn't printed.
 fn with_lost_reports(scene: fn()) {
-  with_tool(() => {
+  with_tool(files, () => {
     _ = output_of("run db mon")
     write_file("watch", "job watch\nann: add hot 1; get eu.n\nann: get hot")
     lose_output("run db watch --split add:hot")
@@ -401,7 +377,7 @@ test "however scripts are run, interrupted and forgotten, each counts once, as t
   command = "run db script --phase 1{if compacts { " --checkpoint 0" } else { "" }}"
   (a, b, c) = (Draft { name: :a }, Draft { name: :b }, Draft { name: :c })
   start: List<Event> = [:finish(c), :step(a), :finish(b)]
-  with_tool(() => {
+  with_tool(files, () => {
     var ledger = Ledger {}
 
     // Whatever the events did to the first scripts, each is run again at the end.
@@ -417,9 +393,7 @@ test "however scripts are run, interrupted and forgotten, each counts once, as t
         }
         :step(draft) => {
           write_file("script", draft.text())
-          process = start_command(command)
-          process.close_output()
-          expect process.wait_for_exit(1m) == ledger.run(draft, has_output: false)
+          expect exit_code_without_output(command) == ledger.run(draft, has_output: false)
         }
         :forget(names) => {
           ran = run_command("forget db {names.map(name => copy name.name).join(" ")}")
@@ -439,7 +413,7 @@ test "whatever fails as a script is run, forgotten and run again, it counts once
   command = "run db mon --phase 1{each("", " --checkpoint 0")}"
   commands: List<Text> = [command, "forget db nightly", command]
   faulty = each(0..commands.size)
-  with_tool(() => {
+  with_tool(files, () => {
     lose_output(command)
     _ = output_of("forget db nightly")
     for at, next in commands {

@@ -2,7 +2,7 @@
 import server/scenarios {
   CommandResult, power_loss, run_command, set_disk_fault, start_command, wait, write_file,
 }
-import ./main
+import ./harness { lose_output, with_tool }
 import ./probes { log_files, read_log }
 
 // With one worker, each reading has one right answer. `own` is read in split and joined phases, and
@@ -56,6 +56,11 @@ fn User.see(edit self, ran: CommandResult) {
   }
 }
 
+fn User.run_without_output(edit self) {
+  lose_output(@command)
+  @see(CommandResult { exit_code: 4 })
+}
+
 // Nothing that was reported may be missing from the store.
 fn User.check_store(self) {
   reported = @reports.sum(report => report.count(" = "))
@@ -77,19 +82,11 @@ fn User.finish(edit self) {
 
 fn with_user(compacts: Bool, scene: fn(edit User)) {
   options = "--phase 1 --split add:hot{if compacts { " --checkpoint 0" } else { "" }}"
-  scenarios.run(main.main, autostart: false, files: [("script", script)], () => {
+  with_tool([("script", script)], () => {
     var user = User { command: "run db script {options}" }
     scene(edit user)
     user.finish()
   })
-}
-
-fn run_without_output(command: Str) -> CommandResult {
-  process = start_command(command)
-  process.close_output()
-  exit_code = process.wait_for_exit(1m) else panic("a run ends")
-  expect exit_code == 4
-  CommandResult { exit_code }
 }
 
 // A test can replay only one crash, so this times its kill instead.
@@ -114,7 +111,7 @@ test "whatever fails in a run or in its resumption, each report is printed, and 
     with scenarios {
   set_time_limit(120s)
   with_user(each(false, true), (edit user) => {
-    if each(false, true) { user.see(run_without_output(user.command)) }
+    if each(false, true) { user.run_without_output() }
     user.see(simulate(() => run_command(user.command)))
     if each(false, true) { power_loss() }
     user.check_store()
@@ -133,7 +130,7 @@ test "however often a job is interrupted, each report is printed, and a repeat s
   with_user(compacts, (edit user) => {
     for at, event in events {
       match event {
-        :lose_output => user.see(run_without_output(user.command))
+        :lose_output => user.run_without_output()
         :kill(call) => user.see(kill_at_sync(user.command, call))
         :fail_disk(call) => {
           set_disk_fault(:error_after(call - 1), optional: true)
@@ -153,7 +150,7 @@ test "wherever each job is killed, the reports that were printed don't pile up" 
   set_time_limit(120s)
   call = each(1..=6)
   command = "run db reads --checkpoint 2000"
-  scenarios.run(main.main, autostart: false, () => {
+  with_tool([], () => {
     for job in 0..20 {
       write_file("reads", "job reads{job}\n" + "ann: get k\n".repeat(40))
       _ = kill_at_sync(command, call)

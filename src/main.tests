@@ -1,8 +1,9 @@
 // These tests run the real main on a simulated machine.
 import codec
 import server/scenarios {
-  CommandResult, power_loss, read_file_bytes, remove_file, run_command, start_command, write_file,
+  CommandResult, power_loss, read_file_bytes, remove_file, run_command, write_file,
 }
+import ./harness { Files, failure, lose_output, with_tool }
 import ./model { Observed, Submission }
 import ./probes { interleaved, log_files, logged_entries, read_log }
 import ./records
@@ -14,16 +15,10 @@ const monday = """
   bob: add eu.matches 1; max eu.peak 95; worst eu.slow 95 m3; add bob.matches 1; get bob.matches
   """
 
-fn with_tool(scene: fn()) {
-  scenarios.run(main, autostart: false, files: [("monday", monday)], scene)
-}
-
-fn failure(exit_code: Int, message: Str) -> CommandResult {
-  CommandResult { exit_code, stderr: "hotsplit: {message}\n" }
-}
+const files: Files = [("monday", monday)]
 
 test "a job's records and progress are kept, and running it again changes nothing" with scenarios {
-  with_tool(() => {
+  with_tool(files, () => {
     expect run_command("run db monday --keep 2").stdout == """
       joined phase: 3 committed
         bob, line 4: bob.matches = 1
@@ -40,7 +35,7 @@ test "a job's records and progress are kept, and running it again changes nothin
 }
 
 test "a record can have both a number and a list" with scenarios {
-  with_tool(() => {
+  with_tool(files, () => {
     write_file("both", "job both\na: worst k 5 m1; add k -2; get untouched")
     expect run_command("run db both").exit_code == 0
     expect run_command("show db").stdout == "k = -2 [5 m1]\n"
@@ -50,7 +45,7 @@ test "a record can have both a number and a list" with scenarios {
 test "one store takes ties, negative peaks, totals past 64 bits, CR LF and an empty job"
     with scenarios {
   most = Int.max_value()
-  with_tool(() => {
+  with_tool(files, () => {
     write_file(
       "mon",
       """
@@ -106,7 +101,7 @@ test "one store takes ties, negative peaks, totals past 64 bits, CR LF and an em
 }
 
 test "what's refused changes nothing" with scenarios {
-  with_tool(() => {
+  with_tool(files, () => {
     write_file("bad", "job bad\na: add k 1\na: add k one")
     expect run_command("run db bad")
       == failure(1, "line 3: expected a whole number that fits in 64 bits")
@@ -126,14 +121,14 @@ test "what's refused changes nothing" with scenarios {
 }
 
 test "a script in Latin-1 is refused, with its line" with scenarios {
-  with_tool(() => {
+  with_tool(files, () => {
     write_file("latin", concat(["job j\nann: add k 1\nann: worst k 9 Z", [u8(0xfc)], "rich\n"]))
     expect run_command("run db latin") == failure(1, "line 3: the line isn't UTF-8")
   })
 }
 
 test "a file that's given as the store is a wrong argument" with scenarios {
-  with_tool(() => {
+  with_tool(files, () => {
     expect run_command("show monday") == failure(2, "there's no store in monday")
     expect run_command("run monday monday") == failure(2, "a store has to be in a folder")
   })
@@ -142,7 +137,7 @@ test "a file that's given as the store is a wrong argument" with scenarios {
 test "whatever bytes a line has, it runs, or it's refused by its number and makes no store" (
   junk: List<u8>,
 ) with scenarios {
-  with_tool(() => {
+  with_tool(files, () => {
     line = concat([each("", "ann: worst k 1 m"), junk.filter(byte => byte != '\n')])
     write_file("odd", concat(["job j\n", line, "\nann: add k 1"]))
     ran = run_command("run db odd")
@@ -158,7 +153,7 @@ test "whatever bytes a line has, it runs, or it's refused by its number and make
 test "a path that has no store is never blamed on a failing store" with scenarios {
   (path, can_be_made) =
     each(("new", true), ("new/db", true), ("other", true), ("monday", false), ("monday/db", false))
-  with_tool(() => {
+  with_tool(files, () => {
     write_file("other/notes", "")
     for command in ["show", "jobs", "percentiles"] {
       expect run_command("{command} {path}") == failure(2, "there's no store in {path}")
@@ -169,7 +164,7 @@ test "a path that has no store is never blamed on a failing store" with scenario
 }
 
 test "a long script that differs only in its last byte is another script" with scenarios {
-  with_tool(() => {
+  with_tool(files, () => {
     for (amount, exit_code) in [(1, 0), (2, 1)] {
       write_file("long", "job long\n" + "ann: add k 1\n".repeat(1000) + "ann: add k {amount}")
       expect run_command("run db long").exit_code == exit_code
@@ -178,7 +173,7 @@ test "a long script that differs only in its last byte is another script" with s
 }
 
 test "a damaged log is refused, and left as it is" with scenarios {
-  with_tool(() => {
+  with_tool(files, () => {
     expect run_command("run db monday --phase 1").exit_code == 0
     var log = read_file_bytes("db/commits.0") else panic("a new store's log is commits.0")
     log[log.find_bytes("eu.matches") else panic("the first batch has this key")] = 'E'
@@ -222,7 +217,7 @@ fn is_refused_as_damaged(command: Str) -> Bool {
 test "wherever a log is cut off or changed, it's refused and left alone, or it has every commit"
     with scenarios {
   set_time_limit(120s)
-  with_tool(() => {
+  with_tool(files, () => {
     run_five_jobs(each("", "--checkpoint 1"))
     var refusals = 0
     for path in log_files {
@@ -253,7 +248,7 @@ test "wherever a log is cut off or changed, it's refused and left alone, or it h
 
 test "a log that was cut off is refused until its loss is accepted, and rerunning makes it good"
     with scenarios {
-  with_tool(() => {
+  with_tool(files, () => {
     run_five_jobs()
     cut_log_in_third_job()
     expect run_command("show db") == failure(
@@ -272,7 +267,7 @@ test "a log that was cut off is refused until its loss is accepted, and rerunnin
 }
 
 test "a run that refuses a log for its broken last batch leaves that batch in it" with scenarios {
-  with_tool(() => {
+  with_tool(files, () => {
     run_five_jobs()
     cut_log_in_third_job()
     before = store_files()
@@ -282,7 +277,7 @@ test "a run that refuses a log for its broken last batch leaves that batch in it
 }
 
 test "a store whose log is gone isn't taken for a new one" with scenarios {
-  with_tool(() => {
+  with_tool(files, () => {
     run_five_jobs()
     for path in log_files { remove_file(path) }
     before = store_files()
@@ -296,7 +291,7 @@ test "a store whose log is gone isn't taken for a new one" with scenarios {
 
 test "a store that has lost one of its log's files is refused, and told which" with scenarios {
   lost = each(log_files)
-  with_tool(() => {
+  with_tool(files, () => {
     expect run_command("run db monday").exit_code == 0
     remove_file(lost)
     expect run_command("show db") == failure(3, "the log's file {lost} is missing")
@@ -307,7 +302,7 @@ test "a store that has lost one of its log's files is refused, and told which" w
 
 test "an empty file can stand in for the log's spare file, but not for the other" with scenarios {
   (options, lost) = (each("", "--checkpoint 0"), each(0, 1))
-  with_tool(() => {
+  with_tool(files, () => {
     run_five_jobs(options)
     write_file(log_files[lost], "")
     if read_log(log_files[1 - lost]).size > 64 {
@@ -324,7 +319,7 @@ test "whatever a store has been through, each command names a lost log file, and
     with scenarios {
   set_time_limit(120s)
   (options, lost) = (each("", "--checkpoint 0"), each(0, 1))
-  with_tool(() => {
+  with_tool(files, () => {
     write_file("earlier", "job earlier\nann: add k 1")
     expect run_command("run db earlier").exit_code == 0
     _ = simulate(only: [:crash, :power_loss], () => run_command("run db monday {options}"))
@@ -348,7 +343,7 @@ test "whatever a store has been through, each command names a lost log file, and
 }
 
 test "a store that has no watermark gets one from its next run" with scenarios {
-  with_tool(() => {
+  with_tool(files, () => {
     run_five_jobs()
     remove_file("db/commits.count")
     expect run_command("run db first").stdout
@@ -359,7 +354,7 @@ test "a store that has no watermark gets one from its next run" with scenarios {
 }
 
 test "a watermark that an editor added a newline to still guards the log" with scenarios {
-  with_tool(() => {
+  with_tool(files, () => {
     expect run_command("run db monday").exit_code == 0
     saved = read_file_bytes("db/commits.count") else panic("a run writes a watermark")
     write_file("db/commits.count", concat([saved, "\n"]))
@@ -373,7 +368,7 @@ test "whatever the watermark's file held, a run that succeeds leaves the log gua
   kept: Size,
   junk: List<u8>,
 ) with scenarios {
-  with_tool(() => {
+  with_tool(files, () => {
     run_five_jobs()
     saved = read_file_bytes("db/commits.count") else panic("a run writes a watermark")
     write_file("db/commits.count", concat([saved.first_items(kept), junk]))
@@ -384,7 +379,7 @@ test "whatever the watermark's file held, a run that succeeds leaves the log gua
 }
 
 test "a finished job's log is still guarded after a power cut" with scenarios {
-  with_tool(() => {
+  with_tool(files, () => {
     run_five_jobs()
     power_loss()
     cut_log_in_third_job()
@@ -392,14 +387,8 @@ test "a finished job's log is still guarded after a power cut" with scenarios {
   })
 }
 
-fn lose_output(command: Str) {
-  process = start_command(command)
-  process.close_output()
-  expect process.wait_for_exit(1m) == 4
-}
-
 test "a run says so if its output is lost" with scenarios {
-  with_tool(() => lose_output("run db monday"))
+  with_tool(files, () => lose_output("run db monday"))
 }
 
 // This is examples/monday.txt.
@@ -415,7 +404,7 @@ const example = """
 
 test "a report that was lost is printed first by the job's next run" with scenarios {
   command = "run db example --split add:eu.matches"
-  with_tool(() => {
+  with_tool(files, () => {
     write_file("example", example)
     if each(false, true) {
       // The fourth sync is the first phase's, so this is a kill during its rejoin.
@@ -439,7 +428,7 @@ test "a report that was lost is printed first by the job's next run" with scenar
 
 test "a job's final report outlasts compaction and other jobs, and only that job prints it"
     with scenarios {
-  with_tool(() => {
+  with_tool(files, () => {
     for _ in 0..2 { lose_output("run db monday --checkpoint 0") }
     write_file("tuesday", "job tuesday\nbob: add bob.matches 1; get bob.matches")
     lose_output("run db tuesday")
@@ -467,7 +456,7 @@ test "a job's final report outlasts compaction and other jobs, and only that job
 }
 
 test "a split is reported after a failure even if its phase committed nothing" with scenarios {
-  with_tool(() => {
+  with_tool(files, () => {
     write_file("idle", "job idle\nann: get k")
     lose_output("run db idle --split max:k")
     expect run_command("run db idle").stdout
@@ -476,7 +465,7 @@ test "a split is reported after a failure even if its phase committed nothing" w
 }
 
 test "a compacted log keeps no report that has been printed" with scenarios {
-  with_tool(() => {
+  with_tool(files, () => {
     write_file("reads", "job reads\n" + "ann: get k\n".repeat(100))
     command = "run db reads --checkpoint 0 --phase {each(50, 100)}"
     if each(false, true) { lose_output(command) }
@@ -496,7 +485,7 @@ const old_log = """
   """
 
 test "a job in a store from before reports were logged can be resumed" with scenarios {
-  with_tool(() => {
+  with_tool(files, () => {
     write_file("example", example + "\n")
     write_file(log_files[0], codec.from_hex(old_log.replace("\n", "")) else panic("it's hex"))
     write_file(log_files[1], "\n{"-".repeat(62)}\n")
@@ -508,7 +497,7 @@ test "a job in a store from before reports were logged can be resumed" with scen
 }
 
 test "a reader of a split record waits, and then sees every piece" with scenarios {
-  with_tool(() => {
+  with_tool(files, () => {
     write_file("reader", monday + "\ncat: get eu.matches; get eu.slow")
     expect run_command("run db reader --split add:eu.matches --split worst:eu.slow").stdout == """
       split phase: 3 committed
@@ -526,7 +515,7 @@ test "a reader of a split record waits, and then sees every piece" with scenario
 }
 
 test "an update of another kind waits too" with scenarios {
-  with_tool(() => {
+  with_tool(files, () => {
     write_file("mixed", "job mixed\nann: max k 5\nbob: add k 1\nbob: add k 1")
     expect run_command("run db mixed --split add:k").stdout.contains("ann, line 2: waits for k")
     expect run_command("show db").stdout == "k = 5\n"
@@ -534,7 +523,7 @@ test "an update of another kind waits too" with scenarios {
 }
 
 test "a split is reported even if it took no updates" with scenarios {
-  with_tool(() => {
+  with_tool(files, () => {
     write_file("idle", "job idle\nann: get k")
     expect run_command("run db idle --split max:k").stdout == """
       split phase: 0 committed
@@ -549,7 +538,7 @@ test "a split is reported even if it took no updates" with scenarios {
 }
 
 test "a split that can't be made is refused" with scenarios {
-  with_tool(() => {
+  with_tool(files, () => {
     expect run_command("run db monday --split add:eu.peak --split max:eu.peak")
       == failure(2, "can't split eu.peak for two kinds of operation")
     expect run_command("run db monday --split add:us.peak")
@@ -580,7 +569,7 @@ test "whatever is split, the result is that of running the transactions one at a
   script = model.script_of(submissions)
   options =
     "--keep {model.keep} --phase {phase}{pin_option("x", x, script)}{pin_option("y", y, script)}"
-  with_tool(() => {
+  with_tool(files, () => {
     write_file("script", script)
     ran = run_command("run db script {options}")
     expect ran.exit_code == 0
@@ -613,11 +602,11 @@ fn run_contested_job(db: Str) -> Text {
 
 test "in any order of the workers, the splits that conflicts cause don't change the result"
     with scenarios {
-  with_tool(() => { _ = simulate(only: [], () => run_contested_job("db")) })
+  with_tool(files, () => { _ = simulate(only: [], () => run_contested_job("db")) })
 }
 
 test "that job's conflicts do cause splits" with scenarios {
-  with_tool(() => {
+  with_tool(files, () => {
     expect interleaved_runs(run_contested_job).contains("(contested: ")
   })
 }
@@ -632,7 +621,7 @@ fn run_rivals(db: Str, options: Str) -> Text {
 
 test "a record is split once its conflicts reach --threshold, however low that is" with scenarios {
   threshold = each(1, 2)
-  with_tool(() => {
+  with_tool(files, () => {
     printed = interleaved_runs(db => run_rivals(db, "--sample 1 --threshold {threshold}"))
     expect printed.contains("split k for add (contested: {threshold} of {threshold} ")
     expect not printed.contains("(contested: {threshold - 1} of ")
@@ -641,14 +630,14 @@ test "a record is split once its conflicts reach --threshold, however low that i
 
 test "nothing is split with --sample 0, or below --threshold" with scenarios {
   options = each("--sample 0 --threshold 1", "--sample 1 --threshold 7")
-  with_tool(() => {
+  with_tool(files, () => {
     expect not interleaved_runs(db => run_rivals(db, options)).contains("split")
   })
 }
 
 test "two transactions can't reach a threshold of three, however often they use the record"
     with scenarios {
-  with_tool(() => {
+  with_tool(files, () => {
     write_file("wide", "job wide\n" + "ann: add k 1; add k 1; add k 1\nbob: add k 1\n".repeat(15))
     printed =
       interleaved_runs(db => run_command("run {db} wide --phase 1 --sample 1 --threshold 3").stdout)
@@ -670,7 +659,7 @@ test "a job of 10,000 transactions has short phases, unless it has --phase or no
     ("--sample 0", [10_000]),
   )
 
-  with_tool(() => {
+  with_tool(files, () => {
     write_file("ten", "job ten\n" + "a: add x 1\n".repeat(9001) + "b: add y 1\n".repeat(999))
     expect run_command("run db ten {options}").stdout
       == phases.map(count => "joined phase: {count} committed\n").join("")
@@ -679,7 +668,7 @@ test "a job of 10,000 transactions has short phases, unless it has --phase or no
 }
 
 test "a job of 9,999 transactions has one phase" with scenarios {
-  with_tool(() => {
+  with_tool(files, () => {
     write_file("under", "job under\n" + "a: add x 1\n".repeat(9999))
     expect run_command("run db under").stdout
       == "joined phase: 9999 committed\njob under is complete: 9999 committed now, 0 earlier\n"
@@ -710,7 +699,7 @@ test "however a job is shared out, what's left takes sixteen phases or so if it'
     expected.push("joined phase: {left.sum(count => (count - start).clamp(0, length))} committed")
   }
 
-  with_tool(() => {
+  with_tool(files, () => {
     write_file("script", script)
     if done > 0 { lose_output("run db script --phase {done}") }
     printed = run_command("run db script").stdout
@@ -720,7 +709,7 @@ test "however a job is shared out, what's left takes sixteen phases or so if it'
 }
 
 test "a record that's found is reported in every phase that splits it" with scenarios {
-  with_tool(() => {
+  with_tool(files, () => {
     write_file("busy", "job busy\n" + "ann: max k 1\nbob: max k 2\ncat: max k 3\n".repeat(40))
     printed = interleaved_runs(
       db => run_command("run {db} busy --phase 10 --sample 1 --threshold 1").stdout
@@ -736,7 +725,7 @@ test "the log is compacted once it has grown by --checkpoint, and not before" wi
   script = "job long\n" + "ann: add k 1\n".repeat(30)
   (option, entries) =
     each(("--checkpoint 1", (1, 3)), ("--checkpoint 1000", (4, 15)), ("", (31, 31)))
-  with_tool(() => {
+  with_tool(files, () => {
     write_file("long", script)
     expect run_command("run db long --phase 1 {option}").exit_code == 0
     expect entries.0 <= logged_entries("long") <= entries.1

@@ -1,7 +1,7 @@
 // Tallies and percentiles, through the real main on a simulated machine.
 import codec
-import server/scenarios { CommandResult, run_command, start_command, write_file }
-import ./main
+import server/scenarios { run_command, write_file }
+import ./harness { Files, failure, lose_output, output_of, with_tool }
 import ./model { Key, Who, tally_text }
 import ./probes { log_files }
 
@@ -31,20 +31,11 @@ fn tuesday() -> Text {
   text + "ann: get r.a; get r.b; get R.big\n"
 }
 
-fn with_tool(scene: fn()) {
-  scenarios.run(main.main, autostart: false, files: [("mon", monday), ("tue", tuesday())], scene)
-}
-
-// Returns what a command prints, and expects it to succeed.
-fn output_of(command: Str) -> Text {
-  ran = run_command(command)
-  expect ran.exit_code == 0
-  ran.stdout
-}
+const files: Files = [("mon", monday), ("tue", tuesday())]
 
 test "a tally is split like any other kind, and printed after the number and the list"
     with scenarios {
-  with_tool(() => {
+  with_tool(files, () => {
     expect output_of("run db mon --split tally:eu") == """
       split phase: 3 committed
         split eu for tally (asked for), rejoined 3 updates in 2 pieces
@@ -65,7 +56,7 @@ test "a tally is split like any other kind, and printed after the number and the
 
 test "a percentile is never above the largest delay, up to the 64-bit limit" with scenarios {
   most = Int.max_value()
-  with_tool(() => {
+  with_tool(files, () => {
     expect output_of("run db tue --checkpoint 0") == """
       joined phase: 15 committed
         ann, line 16: r.a = \{count 1, p50 1001, p95 1001, p99 1001, max 1001}
@@ -78,12 +69,9 @@ test "a percentile is never above the largest delay, up to the 64-bit limit" wit
 }
 
 test "a negative delay is a bad line" with scenarios {
-  with_tool(() => {
+  with_tool(files, () => {
     write_file("wed", "job wed\nann: tally eu 5\nbob: tally eu -1\n")
-    expect run_command("run db wed") == CommandResult {
-      exit_code: 1,
-      stderr: "hotsplit: line 3: a tally's delay can't be negative\n",
-    }
+    expect run_command("run db wed") == failure(1, "line 3: a tally's delay can't be negative")
   })
 }
 
@@ -103,7 +91,7 @@ const old_log = """
 
 test "a store from before tallies takes them, and keeps its records and its unprinted report"
     with scenarios {
-  with_tool(() => {
+  with_tool(files, () => {
     write_file("old", old_script)
     write_file(log_files[0], codec.from_hex(old_log.replace("\n", "")) else panic("it's hex"))
     write_file(log_files[1], "\n{"-".repeat(62)}\n")
@@ -125,7 +113,7 @@ test "a store from before tallies takes them, and keeps its records and its unpr
 }
 
 fn with_both_days(scene: fn()) {
-  with_tool(() => {
+  with_tool(files, () => {
     _ = output_of("run db mon --split tally:eu")
     _ = output_of("run db tue --checkpoint 0")
     scene()
@@ -166,11 +154,7 @@ test "with no delays to pool, there are no figures" with scenarios {
 }
 
 test "percentiles says so if its output is lost" with scenarios {
-  with_both_days(() => {
-    process = start_command("percentiles db")
-    process.close_output()
-    expect process.wait_for_exit(1m) == 4
-  })
+  with_both_days(() => lose_output("percentiles db"))
 }
 
 test "each --at and --over is printed in the order given" with scenarios {
@@ -247,7 +231,7 @@ test "however delays are divided among jobs, workers, pieces and records, the fi
     expected.add("{name} = {tally_text(delays, [(typed, share)], [target])}\n")
   }
 
-  with_tool(() => {
+  with_tool(files, () => {
     for day in 0..=2 {
       lines = matches
         .filter(played => played.day == day)

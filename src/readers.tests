@@ -4,11 +4,11 @@ import server/scenarios {
   CommandResult, HostProcess, becomes_true, checkpoint, count_files_containing, main_host,
   read_file_bytes, write_file, remove_file, run_command, set_disk_fault, start_command, wait,
 }
-import ./main
+import ./harness { Files, failure, with_tool }
 import ./model { tally_text }
 
 // Job b's first phase commits nothing if `k` is split for `max`, but it does get the job listed.
-const scripts: List<(Text, Text)> = [
+const files: Files = [
   ("a", "job a\nw: add k 1; tally t 1"),
   ("b", "job b\n" + "w: add k 100; tally t 2\n".repeat(2)),
   ("c", "job c\n" + "w: add k 1000; tally t 3\n".repeat(2)),
@@ -38,8 +38,7 @@ fn State.readings(self) -> List<CommandResult> {
 }
 
 fn with_job_a(scene: fn()) {
-  files = scripts.map(((name, text)) => (name[..], text.bytes))
-  scenarios.run(main.main, autostart: false, files: files, () => {
+  with_tool(files, () => {
     expect run_command("run db a").exit_code == 0
     scene()
   })
@@ -186,8 +185,7 @@ test "however it's held up, a reader prints a commit during a run, and a writer 
       expect ran.stderr == "" and ran.exit_code == 0
       expect ran.stdout.starts_with("k = ") and ran.stdout.ends_with("01\n")
     } else {
-      expect ran
-        == CommandResult { exit_code: 3, stderr: "hotsplit: the store is in use by another run\n" }
+      expect ran == failure(3, "the store is in use by another run")
     }
   })
 }
