@@ -1,8 +1,4 @@
-fn tally_of(counted: [Delay]) -> Tally {
-  var tally = Tally.of(counted[0])
-  for delay in counted[1..] { tally.add(delay) }
-  tally
-}
+import ./samples { Delays, tally_of }
 
 test "a rank is exact, where a float's would be one too high" {
   thousand = tally_of(List.filled_by(1000, at => Delay(1000 - at)))
@@ -24,8 +20,6 @@ test "the figures hold up to the 64-bit limit" {
   expect percentile(tally, 50_000) == Int.max_value() - 1
   expect Target.of(9_220_000_000_000_000_000).map(target => count_over(tally, target)) == 2
 }
-
-type Delays = List<Delay> where it.size > 0
 
 test "the figures agree with sorting the delays" (counted: Delays, share: Share) {
   tally = tally_of(counted)

@@ -7,13 +7,7 @@ import ./harness { Files, failure, lose_output, with_tool }
 import ./model { Observed, Submission }
 import ./probes { interleaved, log_files, logged_entries, read_log }
 import ./records
-
-const monday = """
-  job monday
-  ann: add eu.matches 1; max eu.peak 87; worst eu.slow 87 m1
-  ann: add eu.matches 1; max eu.peak 40; worst eu.slow 40 m2
-  bob: add eu.matches 1; max eu.peak 95; worst eu.slow 95 m3; add bob.matches 1; get bob.matches
-  """
+import ./samples { example, monday }
 
 const files: Files = [("monday", monday)]
 
@@ -390,17 +384,6 @@ test "a finished job's log is still guarded after a power cut" with scenarios {
 test "a run says so if its output is lost" with scenarios {
   with_tool(files, () => lose_output("run db monday"))
 }
-
-// This is examples/monday.txt.
-const example = """
-  job monday
-
-  # Two workers record matches, and a third watches the region's totals.
-  ann: add eu.matches 1; max eu.peak 87; worst eu.slow 87 match-1
-  bob: add eu.matches 1; max eu.peak 95; worst eu.slow 95 match-2
-  ann: add eu.matches 1; max eu.peak 40; worst eu.slow 40 match-3
-  cat: get eu.matches; get eu.peak
-  """
 
 test "a report that was lost is printed first by the job's next run" with scenarios {
   command = "run db example --split add:eu.matches"

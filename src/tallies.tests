@@ -1,10 +1,4 @@
-type Delays = List<Delay> where it.size > 0
-
-fn tally_of(all: Delays) -> Tally {
-  var tally = Tally.of(all[0])
-  for delay in all[1..] { tally.add(delay) }
-  tally
-}
+import ./samples { Delays, tally_of }
 
 test "delays that round alike share a bucket, and the largest is exact" {
   tally = tally_of([1001, 7, 1009, 7, 1000])
