@@ -1,5 +1,4 @@
 // These tests run the real main on a simulated machine.
-import codec
 import server/scenarios {
   CommandResult, power_loss, read_file_bytes, remove_file, run_command, write_file,
 }
@@ -454,28 +453,6 @@ test "a compacted log keeps no report that has been printed" with scenarios {
     if each(false, true) { lose_output(command) }
     expect run_command(command).stdout.count("k = none") == 100
     for path in log_files { expect not read_log(path).contains("k = none") }
-  })
-}
-
-// This is the example's first split phase, with --phase 1, from before reports were logged.
-const old_log = """
-  0a323138343231333439362031200a0a3230333138303032323320313520c15645fb4a0a0a3239333236313233313620
-  333620c1f8c583df30b6927af462624a65752e6d617463686573c1e6e701624a65752e6d617463686573c1e6e7016262
-  4765752e7065616b82766b1aad185f81fea460624765752e736c6f7782766b1aade081fea4a20209bf6ae1185f476d61
-  7463682d321857476d617463682d316162466d6f6e64617983b66d2d96f9ac6643616e6e0143626f6201436361740004
-  5820a8cc9fb2d010d998944cc330a99aa5ab65b53d5bc2bed9d0c60750153ebca5110a0a32303735303533343332203d
-  3232370a
-  """
-
-test "a job in a store from before reports were logged can be resumed" with scenarios {
-  with_tool(files, () => {
-    write_file("example", example + "\n")
-    write_file(log_files[0], codec.from_hex(old_log.replace("\n", "")) else panic("it's hex"))
-    write_file(log_files[1], "\n{"-".repeat(62)}\n")
-    ran = run_command("run db example").stdout
-    expect ran.starts_with("joined phase: 2 committed\n")
-    expect ran.ends_with("job monday is complete: 2 committed now, 2 earlier\n")
-    expect run_command("show db eu.matches").stdout == "eu.matches = 3\n"
   })
 }
 

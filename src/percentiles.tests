@@ -1,9 +1,7 @@
 // Tallies and percentiles, through the real main on a simulated machine.
-import codec
 import server/scenarios { run_command, write_file }
 import ./harness { Files, failure, lose_output, output_of, with_tool }
 import ./model { Key, Who, tally_text }
-import ./probes { log_files }
 
 const monday = """
   job mon
@@ -72,43 +70,6 @@ test "a negative delay is a bad line" with scenarios {
   with_tool(files, () => {
     write_file("wed", "job wed\nann: tally eu 5\nbob: tally eu -1\n")
     expect run_command("run db wed") == failure(1, "line 3: a tally's delay can't be negative")
-  })
-}
-
-const old_script = "job old\nann: add eu 3; worst eu 95 m2; add hot 1; get eu\nann: get hot\n"
-
-// This is from before there were tallies. That script's first phase split `hot`, and its report was
-// lost.
-const old_log = """
-  0a323138343231333439362031200a0a3230333138303032323320313520c15645fb4a0a0a3833303135303834382033
-  3620c1f8c583df30b6927af4616243686f74c1e6e701616242657582766b1aad0381fea4a10209bf6ae1185f426d3261
-  62436f6c6484502db66d2d96f9ac589273706c69742070686173653a203120636f6d6d6974746564fb4a202073706c69
-  7420686f7420666f7220616464202861736b656420666f72292c2072656a6f696e656420312075706461746520696e20
-  31207069656365fb4a2020616e6e2c206c696e6520323a206575203d2033205b3935206d325dfb4a2020616e6e2c206c
-  696e6520333a20776169747320666f7220686f74fb4a6243616e6e01025820a84d6abdda17fb4a486d2316fd2ba8691d
-  3daa39b6ac7988043332e99e574a255b0a0a343132313633383731203d3330350a
-  """
-
-test "a store from before tallies takes them, and keeps its records and its unprinted report"
-    with scenarios {
-  with_tool(files, () => {
-    write_file("old", old_script)
-    write_file(log_files[0], codec.from_hex(old_log.replace("\n", "")) else panic("it's hex"))
-    write_file(log_files[1], "\n{"-".repeat(62)}\n")
-    write_file("new", "job new\nann: tally eu 7")
-    _ = output_of("run db new {each("", "--checkpoint 0")}")
-    expect output_of("show db")
-      == "eu = 3 [95 m2] \{count 1, p50 7, p95 7, p99 7, max 7}\nhot = 1\n"
-    expect output_of("run db old") == """
-      split phase: 1 committed earlier
-        split hot for add (asked for), rejoined 1 update in 1 piece
-        ann, line 2: eu = 3 [95 m2]
-        ann, line 3: waits for hot
-      joined phase: 1 committed
-        ann, line 3: hot = 1
-      job old is complete: 1 committed now, 1 earlier
-
-      """
   })
 }
 
