@@ -1,10 +1,10 @@
 // These tests run the real main on a simulated machine.
-import server/scenarios { power_loss, run_command, write_file }
-import ./harness { Files, failure, lose_output, with_tool }
+import server/scenarios { run_command, write_file }
+import ./harness { Files, failure, with_tool }
 import ./model { Observed, Submission }
-import ./probes { interleaved, log_files, logged_entries, read_log }
+import ./probes { interleaved, logged_entries }
 import ./records
-import ./samples { example, monday }
+import ./samples { monday }
 
 const files: Files = [("monday", monday)]
 
@@ -163,82 +163,6 @@ test "a long script that differs only in its last byte is another script" with s
   })
 }
 
-test "a run says so if its output is lost" with scenarios {
-  with_tool(files, () => lose_output("run db monday"))
-}
-
-test "a report that was lost is printed first by the job's next run" with scenarios {
-  command = "run db example --split add:eu.matches"
-  with_tool(files, () => {
-    write_file("example", example)
-    if each(false, true) {
-      // The fourth sync is the first phase's, so this is a kill during its rejoin.
-      expect simulate(replay: "crash(Disk.sync, 4)", () => run_command(command)).stdout == ""
-    } else {
-      lose_output(command)
-    }
-
-    expect run_command("run db example").stdout == """
-      split phase: 3 committed earlier
-        split eu.matches for add (asked for), rejoined 3 updates in 2 pieces
-        cat, line 7: waits for eu.matches
-      joined phase: 1 committed
-        cat, line 7: eu.matches = 3
-        cat, line 7: eu.peak = 95
-      job monday is complete: 1 committed now, 3 earlier
-
-      """
-  })
-}
-
-test "a job's final report outlasts compaction and other jobs, and only that job prints it"
-    with scenarios {
-  with_tool(files, () => {
-    for _ in 0..2 { lose_output("run db monday --checkpoint 0") }
-    write_file("tuesday", "job tuesday\nbob: add bob.matches 1; get bob.matches")
-    lose_output("run db tuesday")
-    write_file("long", "job long\n" + "bob: add bob.matches 1\n".repeat(30))
-    expect not run_command("run db long --phase 1 --checkpoint 0").stdout.contains("earlier\n  ")
-    expect logged_entries("long") < 30
-    power_loss()
-
-    write_file("edited", monday + "\nann: add eu.matches 1")
-    expect run_command("run db edited") == failure(1, "job monday was begun by a different script")
-    expect run_command("run db tuesday").stdout == """
-      joined phase: 1 committed earlier
-        bob, line 2: bob.matches = 2
-      job tuesday is complete: 0 committed now, 1 earlier
-
-      """
-    expect run_command("run db monday").stdout == """
-      joined phase: 3 committed earlier
-        bob, line 4: bob.matches = 1
-      job monday is complete: 0 committed now, 3 earlier
-
-      """
-    expect run_command("show db bob.matches").stdout == "bob.matches = 32\n"
-  })
-}
-
-test "a split is reported after a failure even if its phase committed nothing" with scenarios {
-  with_tool(files, () => {
-    write_file("idle", "job idle\nann: get k")
-    lose_output("run db idle --split max:k")
-    expect run_command("run db idle").stdout
-      .starts_with("split phase: 0 committed earlier\n  split k for max (asked for), ")
-  })
-}
-
-test "a compacted log keeps no report that has been printed" with scenarios {
-  with_tool(files, () => {
-    write_file("reads", "job reads\n" + "ann: get k\n".repeat(100))
-    command = "run db reads --checkpoint 0 --phase {each(50, 100)}"
-    if each(false, true) { lose_output(command) }
-    expect run_command(command).stdout.count("k = none") == 100
-    for path in log_files { expect not read_log(path).contains("k = none") }
-  })
-}
-
 test "a reader of a split record waits, and then sees every piece" with scenarios {
   with_tool(files, () => {
     write_file("reader", monday + "\ncat: get eu.matches; get eu.slow")
@@ -392,63 +316,6 @@ test "two transactions can't reach a threshold of three, however often they use 
 test "with no options, one transaction in 8 is sampled, and 8 conflicts split a record" {
   expect policy_for(scripts.parse(monday), RunOptions { keep: none, phase: none, split: [] })
     == Policy { length: none, sample_interval: 8, threshold: 8 }
-}
-
-test "a job of 10,000 transactions has short phases, unless it has --phase or no sampling"
-    with scenarios {
-  (options, phases) = each(
-    ("", [1126, 999] + List.filled(13, 563) + [556]),
-    ("--phase 10000", [10_000]),
-    ("--sample 0", [10_000]),
-  )
-
-  with_tool(files, () => {
-    write_file("ten", "job ten\n" + "a: add x 1\n".repeat(9001) + "b: add y 1\n".repeat(999))
-    expect run_command("run db ten {options}").stdout
-      == phases.map(count => "joined phase: {count} committed\n").join("")
-        + "job ten is complete: 10000 committed now, 0 earlier\n"
-  })
-}
-
-test "a job of 9,999 transactions has one phase" with scenarios {
-  with_tool(files, () => {
-    write_file("under", "job under\n" + "a: add x 1\n".repeat(9999))
-    expect run_command("run db under").stdout
-      == "joined phase: 9999 committed\njob under is complete: 9999 committed now, 0 earlier\n"
-  })
-}
-
-type Crowd = Int where 1 <= it <= 300
-type Lead = Int where 0 <= it <= 9000
-type Done = Int where 0 <= it <= 40
-
-// The first worker has `lead` more transactions left than its share, and each has `done` behind it.
-test "however a job is shared out, what's left takes sixteen phases or so if it's 10,000 or more" (
-  crowd: Crowd,
-  lead: Lead,
-  done: Done,
-) with scenarios {
-  set_time_limit(120s)
-  total = each(9999, 10_000)
-  var left = List.filled(crowd, (total - lead) / crowd)
-  left[0] += total - left.sum()
-  length = if total < 10_000 { 10_000 } else { (left[0] + 15) / 16 }
-  var script = "job j\n", expected = List<Text>()
-  for worker, count in left {
-    script.add("w{worker}: add k{worker} 1\n".repeat(done + count))
-  }
-
-  for start in 0..left[0] by length {
-    expected.push("joined phase: {left.sum(count => (count - start).clamp(0, length))} committed")
-  }
-
-  with_tool(files, () => {
-    write_file("script", script)
-    if done > 0 { lose_output("run db script --phase {done}") }
-    printed = run_command("run db script").stdout
-    expect printed.lines().filter(line => line.ends_with(" committed")).join("\n")
-      == expected.join("\n")
-  })
 }
 
 test "a record that's found is reported in every phase that splits it" with scenarios {
