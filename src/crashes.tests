@@ -11,7 +11,7 @@ import ./probes { interleaved, log_files, logged_entries }
 // They take turns to have the peak, so it says whose piece was lost. `whole` has a tally that isn't
 // split.
 const script = """
-  job tally
+  job mixed
   ann: add split 1; add whole 1; worst slow 1 a; max peak 2; tally lag 1001; tally whole 7
   bob: add split 100; add whole 100; worst slow 2 b; max peak 1; tally lag 1002
   ann: add split 1; add whole 1; worst slow 1 a; max peak 3; tally lag 30; tally whole 7
@@ -52,7 +52,7 @@ test "whatever fails, each commit is applied once, and none that was reported is
   with_tool(files, () => {
     printed = simulate(() => run_command(run_job + checkpoint).stdout)
     if not Sim.has_faults() {
-      expect (logged_entries("tally") < printed.count("phase: ")) == (checkpoint != "")
+      expect (logged_entries("mixed") < printed.count("phase: ")) == (checkpoint != "")
     }
 
     if each(false, true) { power_loss() }
@@ -114,7 +114,7 @@ test "two runs of a job at once don't count anything twice, and a reader sees wh
     )
     expect runs.sum(ran => sum_after(ran.stdout, "phase: ")) == 6
     expect run_command("show db").stdout == records_after(3, 3)
-    expect logged_entries("tally") < runs.sum(ran => ran.stdout.count("phase: "))
+    expect logged_entries("mixed") < runs.sum(ran => ran.stdout.count("phase: "))
 
     seen = sum_after(results[2].stdout, "whole = ")
     expect results[2].exit_code == 0 and results[2].stdout == records_after(seen % 100, seen / 100)
