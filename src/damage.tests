@@ -3,7 +3,7 @@ import server/scenarios {
   CommandResult, power_loss, read_file_bytes, remove_file, run_command, write_file,
 }
 import ./harness { Files, failure, with_tool }
-import ./probes { log_files, read_log }
+import ./probes { log_files, log_bytes }
 import ./samples { monday }
 
 const files: Files = [("monday", monday)]
@@ -36,7 +36,7 @@ fn run_five_jobs(options: Str = "") {
 // then be refused with no help from the watermark, so the five jobs' scripts have to avoid those
 // lengths.
 fn cut_log_in_third_job() {
-  log = read_log(log_files[0])
+  log = log_bytes(log_files[0])
   at = log.find_bytes(five_jobs[2]) else panic("the log hasn't been compacted")
   write_file(log_files[0], log[..at])
 }
@@ -57,7 +57,7 @@ test "wherever a log is cut off or changed, it's refused and left alone, or it h
     run_five_jobs(each("", "--checkpoint 1"))
     var refusals = 0
     for path in log_files {
-      log = read_log(path)
+      log = log_bytes(path)
       used = log.find_last_where(byte => byte != 0) else 0
       for at in 0..used by 7 {
         var changed = copy log
@@ -141,7 +141,7 @@ test "an empty file can stand in for the log's spare file, but not for the other
   with_tool(files, () => {
     run_five_jobs(options)
     write_file(log_files[lost], "")
-    if read_log(log_files[1 - lost]).size > 64 {
+    if log_bytes(log_files[1 - lost]).size > 64 {
       expect run_command("show db") == CommandResult { stdout: "k = 5\n" }
       expect run_command("run db monday").exit_code == 0
       expect run_command("show db k eu.matches").stdout == "k = 5\neu.matches = 3\n"
@@ -159,11 +159,11 @@ test "whatever a store has been through, each command names a lost log file, and
     write_file("earlier", "job earlier\nann: add k 1")
     expect run_command("run db earlier").exit_code == 0
     _ = simulate(only: [:crash, :power_loss], () => run_command("run db monday {options}"))
-    (shown, saved) = (run_command("show db"), read_log(log_files[lost]))
+    (shown, saved) = (run_command("show db"), log_bytes(log_files[lost]))
     remove_file(log_files[lost])
 
     // A crash can empty the spare file. With only that left, nothing says that there was a store.
-    if not read_log(log_files[1 - lost]).is_empty() and each(false, true) {
+    if not log_bytes(log_files[1 - lost]).is_empty() and each(false, true) {
       remove_file("db/commits.count")
     }
 

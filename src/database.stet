@@ -113,14 +113,14 @@ pub fn Database.commit(edit self, take batch: Batch) {
 
 // Drops a report that has been printed. Only a job's final one costs a sync, since in the log any
 // other is replaced by the job's next batch.
-pub fn Database.forget_report(edit self, job: Str, is_final: Bool) {
-  claim if succeeds { @store.has_forgotten(job, old @store) }
+pub fn Database.drop_report(edit self, job: Str, is_final: Bool) {
+  claim if succeeds { @store.has_dropped_report(job, old @store) }
   claim if succeeds and is_final {
     wal.BlockingLog.append(_, bytes.encode(Entry.printed(job))) returned _
   }
 
   if is_final { @log.append(bytes.encode(Entry.printed(job))) }
-  @store.forget_report(job)
+  @store.drop_report(job)
 }
 
 // The jobs go in one entry, so that a crash can't forget only some of them.

@@ -256,8 +256,8 @@ pub fn run<E>(
   // It leaves no report in the store, and the log is told of the last one that it drops.
   claim if succeeds { database.store.report(script.job) is none }
   claim if succeeds {
-    Database.forget_report never called
-      or (last Database.forget_report(_, _, is_final) returned _ and is_final)
+    Database.drop_report never called
+      or (last Database.drop_report(_, _, is_final) returned _ and is_final)
   }
 
   // Whoever waits in a split phase gets a joined phase next.
@@ -283,7 +283,7 @@ pub fn run<E>(
   workers.retain(worker => running.is_unfinished(worker))
   if database.store.report(script.job) is some(report) {
     print(reports.earlier_phase_lines(report))
-    database.forget_report(script.job, is_final: workers.is_empty())
+    database.drop_report(script.job, is_final: workers.is_empty())
   }
 
   // Recovering from a crash copies the log, and later runs take that copy for a checkpoint. So even
@@ -302,7 +302,7 @@ pub fn run<E>(
     ended = running.run_phase(edit database, workers, plan.phase)
     workers.retain(worker => running.is_unfinished(worker))
     print(database.store.report(script.job) else panic("a phase is committed with its report"))
-    database.forget_report(script.job, is_final: workers.is_empty())
+    database.drop_report(script.job, is_final: workers.is_empty())
     database.checkpoint_if_due(has_more_phases: not workers.is_empty())
     plan.advance(ended)
   }

@@ -5,7 +5,7 @@ import server/scenarios {
   write_file,
 }
 import ./harness { Files, exit_code_without_output, failure, lose_output, output_of, with_tool }
-import ./probes { log_files, read_log }
+import ./probes { log_files, log_bytes }
 
 const monday = """
   job nightly
@@ -276,7 +276,7 @@ test "a forget beside another command acts as if one of them came first" with sc
 test "a log that has lost a forget is refused and left alone, until the loss is accepted"
     with scenarios {
   with_two_jobs(() => {
-    before = log_files.map(path => read_log(path))
+    before = log_files.map(path => log_bytes(path))
     _ = output_of("forget db nightly")
     if each(false, true) { power_loss() }
     for at, path in log_files { write_file(path, before[at]) }
@@ -287,7 +287,7 @@ test "a log that has lost a forget is refused and left alone, until the loss is 
       )
     }
 
-    expect log_files.map(path => read_log(path)) == before
+    expect log_files.map(path => log_bytes(path)) == before
     remove_file("db/commits.count")
     expect output_of("jobs db") == nightly_listed + audit_listed
   })
@@ -297,7 +297,7 @@ test "a store whose jobs are all forgotten still notices the loss of its log" wi
   with_two_jobs(() => {
     _ = output_of("forget db nightly audit")
     _ = output_of("run db tue --checkpoint 0")
-    expect log_files.all(path => not read_log(path).contains("audit"))
+    expect log_files.all(path => not log_bytes(path).contains("audit"))
     _ = output_of("forget db nightly")
     for path in log_files { remove_file(path) }
     ran = run_command("forget db nightly")

@@ -3,7 +3,7 @@ import server/scenarios {
   CommandResult, power_loss, run_command, set_disk_fault, start_command, wait, write_file,
 }
 import ./harness { lose_output, with_tool }
-import ./probes { log_files, read_log }
+import ./probes { log_files, log_bytes }
 
 // With one worker, each reading has one right answer. `own` is read in split and joined phases, and
 // `hot` only in joined ones.
@@ -158,6 +158,6 @@ test "wherever each job is killed, the reports that were printed don't pile up" 
     }
 
     // Each report has over 1,000 bytes, so four of them are twice --checkpoint.
-    expect log_files.sum(path => read_log(path).utf8_lossy().count("line 2: k = none")) <= 4
+    expect log_files.sum(path => log_bytes(path).utf8_lossy().count("line 2: k = none")) <= 4
   })
 }

@@ -34,7 +34,7 @@ pub fn Entry.apply_to(take self, edit store: Store) {
   match take self {
     :created(_) => panic("a store is created before anything is applied to it")
     :batch(batch) => store.apply(batch)
-    :printed(job) => store.forget_report(job)
+    :printed(job) => store.drop_report(job)
     :forgotten(jobs) => store.forget_jobs(jobs)
     :unlisted(transactions) => store.add_unlisted(transactions)
     :traces(traces) => for (digest, trace) in take traces { store.add_trace(digest, trace) }

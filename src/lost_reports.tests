@@ -2,7 +2,7 @@
 // such cases.
 import server/scenarios { power_loss, run_command, write_file }
 import ./harness { Files, failure, lose_output, with_tool }
-import ./probes { log_files, logged_entries, read_log }
+import ./probes { log_files, logged_entries, log_bytes }
 import ./samples { example, monday }
 
 const files: Files = [("monday", monday)]
@@ -79,6 +79,6 @@ test "a compacted log keeps no report that has been printed" with scenarios {
     command = "run db reads --checkpoint 0 --phase {each(50, 100)}"
     if each(false, true) { lose_output(command) }
     expect run_command(command).stdout.count("k = none") == 100
-    for path in log_files { expect not read_log(path).contains("k = none") }
+    for path in log_files { expect not log_bytes(path).contains("k = none") }
   })
 }

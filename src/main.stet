@@ -131,7 +131,7 @@ fn run(folder: Path, script: Script, options: RunOptions) {
   claim before print(text) { engine.run returned _ or is_stored_report(text, script) }
 
   // A report stays in the store until it has been printed.
-  claim before Database.forget_report(_, job, _) {
+  claim before Database.drop_report(_, job, _) {
     job == script.job and last print(text) returned _ and is_stored_report(text, script)
   }
 

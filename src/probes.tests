@@ -9,14 +9,14 @@ pub const interleaved = "order(3)"
 // Either one may be the log of the store `db`.
 pub const log_files = ["db/commits.0", "db/commits.1"]
 
-pub fn read_log(path: Str) -> List<u8> { read_file_bytes(path) else panic("a log has two files") }
+pub fn log_bytes(path: Str) -> List<u8> { read_file_bytes(path) else panic("a log has two files") }
 
 // Counts the entries in the store `db` that name this job. Until the log is compacted, there's one
 // for each phase, and one more once the job is complete.
 pub fn logged_entries(job: Str) -> Int {
   var count = 0
   for path in log_files {
-    log = read_log(path)
+    log = log_bytes(path)
     for at in 0..log.size { count += Int(log[at..].starts_with(job)) }
   }
 

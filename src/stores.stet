@@ -76,15 +76,15 @@ pub fn Store.tally(self, key: Str) -> read Tally? { (try (try @records.get(key))
 pub fn Store.report(self, job: Str) -> Str? { try (try @jobs.get(job)).report }
 
 // Says that the job has no report, and that no other report, record or count has changed.
-pub spec fn Store.has_forgotten(self, job: Str, earlier: Store) -> Bool {
+pub spec fn Store.has_dropped_report(self, job: Str, earlier: Store) -> Bool {
   identical(@records, earlier.records) and every name: Text {
     @report(name) == (if name == job { none } else { earlier.report(name) })
       and every worker: Text { @progress(name, worker) == earlier.progress(name, worker) }
   }
 }
 
-pub fn Store.forget_report(edit self, job: Str) {
-  claim @has_forgotten(job, old self)
+pub fn Store.drop_report(edit self, job: Str) {
+  claim @has_dropped_report(job, old self)
 
   if edit @jobs.get(job) is some(found) { found.report = none }
 }
