@@ -4,12 +4,12 @@ part figures_proofs
 import ./delays { Delay, Target, ceiling_of, rounded }
 import ./tallies { Bucket, Count, Tally, count_above }
 
-// A share of a tally's delays, in thousandths of a percent.
-pub type Share = Int where 1 <= it <= 100_000
+// A fraction of a tally's delays, in thousandths of a percent.
+pub type Fraction = Int where 1 <= it <= 100_000
 
-// Says that the rank is this share of the count, rounded up.
-pub spec fn is_rank_for(rank: Int, share: Int, count: Int) -> Bool {
-  (rank - 1) * 100_000 < count * share <= rank * 100_000
+// Says that the rank is this fraction of the count, rounded up.
+pub spec fn is_rank_for(rank: Int, fraction: Int, count: Int) -> Bool {
+  (rank - 1) * 100_000 < count * fraction <= rank * 100_000
 }
 
 // Says that sorting the delays would put this one at the rank, where the smallest has rank 1.
@@ -42,10 +42,10 @@ pub fn count_over(tally: Tally, target: Target) -> Int {
   tally.buckets.sum(bucket => if bucket.ceiling > target.delay { bucket.count } else { 0 })
 }
 
-fn rank_for(share: Share, total: Count) -> Count {
-  claim is_rank_for(result, share, total) and result <= total
+fn rank_for(fraction: Fraction, total: Count) -> Count {
+  claim is_rank_for(result, fraction, total) and result <= total
 
-  Int((i128(total) * share + 99_999) / 100_000)
+  Int((i128(total) * fraction + 99_999) / 100_000)
 }
 
 // Says that the delay of this rank is in the bucket with this ceiling.
@@ -71,12 +71,12 @@ fn ceiling_at(tally: Tally, rank: Count) -> Delay {
   panic("a rank is at most the count")
 }
 
-pub fn percentile(tally: Tally, share: Share) -> Delay {
+pub fn percentile(tally: Tally, fraction: Fraction) -> Delay {
   claim every counted: [Int] {
     every rank: Int {
       every delay: Int {
         if tally.is_of(counted)
-            and is_rank_for(rank, share, counted.size)
+            and is_rank_for(rank, fraction, counted.size)
             and has_rank(delay, rank, counted) {
           result == min(rounded(delay), tally.largest) and is_within_1_percent(result, delay)
         }
@@ -84,7 +84,7 @@ pub fn percentile(tally: Tally, share: Share) -> Delay {
     }
   }
 
-  rank = rank_for(share, count(tally))
+  rank = rank_for(fraction, count(tally))
   ceiling = ceiling_at(tally, rank)
   prove every counted: [Int] {
     every delay: Int {

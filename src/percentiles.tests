@@ -171,25 +171,25 @@ type Digits = Int where 0 <= it <= 9223
 type Power = Int where 0 <= it <= 15
 type Nudge = Int where 0 <= it <= 1
 type Day = Int where 0 <= it <= 2
-type Share = Int where 1 <= it <= 100_000
+type Fraction = Int where 1 <= it <= 100_000
 data Match { day: Day, who: Who, region: Key, digits: Digits, power: Power, nudge: Nudge }
 
 fn Match.delay(self) -> Int { @digits * 10.pow(@power) + @nudge }
 
 test "however delays are divided among jobs, workers, pieces and records, the figures are the model's" (
   matches: List<Match>,
-  share: Share,
+  fraction: Fraction,
   bar: Match,
   splits: Bool,
   compacts: Bool,
 ) with scenarios {
-  typed = "{share / 1000}.{(share % 1000).zero_pad(3)}"
+  typed = "{fraction / 1000}.{(fraction % 1000).zero_pad(3)}"
   target = bar.digits / 10 * 10.pow(bar.power + 1)
   var expected = ""
   for name in ["x", "y", "all together"] {
     chosen = matches.filter(played => name == "all together" or played.region.name == name)
     delays = chosen.map(played => played.delay())
-    expected.add("{name} = {tally_text(delays, [(typed, share)], [target])}\n")
+    expected.add("{name} = {tally_text(delays, [(typed, fraction)], [target])}\n")
   }
 
   with_tool(files, () => {

@@ -1,5 +1,5 @@
 test "a percentile is digits, perhaps with up to three more after a point" {
-  (typed, share) = each(
+  (typed, fraction) = each(
     ("0.001", 1),
     ("5", 5000),
     ("16.1", 16_100),
@@ -8,7 +8,7 @@ test "a percentile is digits, perhaps with up to three more after a point" {
     ("000000000000000000000000050", 50_000),
   )
 
-  expect Percent.read(typed) == Percent { typed, share }
+  expect Percent.read(typed) == Percent { typed, fraction }
 }
 
 test "anything else is refused" {
