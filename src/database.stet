@@ -31,7 +31,7 @@ pub fn open(folder: Path, if_missing: IfMissing) -> Database {
 
   claim if succeeds { wal.BlockingLog.is_ok returned true }
   claim if succeeds {
-    any watermarks.read(_) returned watermark { result.store.committed >= watermark.count }
+    any watermarks.read(_) returned watermark { result.store.revision >= watermark.revision }
   }
 
   if if_missing is :create(_) { make_folder(folder) }
@@ -53,7 +53,7 @@ fn inspect_log(folder: Path, watermark: Watermark, if_missing: IfMissing) -> Kee
   match if_missing {
     :create(keep) => {
       // No log falls short of a watermark of 0, so that spares a replay.
-      if watermark.count > 0 {
+      if watermark.revision > 0 {
         _ = logs.replay(folder, watermark)
       } else {
         logs.check_files(folder, watermark)
@@ -77,7 +77,7 @@ fn recover(folder: Path, take lock: io.Lock, keep: Keep, watermark: Watermark) -
     fail error.other("there's no room on the disk to recover the log")
   }
 
-  watermark.check(folder, replayed?.committed else 0)
+  watermark.check(folder, replayed?.revision else 0)
   if replayed is none { log.append(bytes.encode(Entry.created(keep))) }
   store = replayed else Store.new(keep)
   watermark_file = watermarks.open(folder, store)
@@ -153,5 +153,5 @@ pub fn Database.checkpoint_if_due(edit self, has_more_phases: Bool = false) {
   @log.checkpoint_if_due(put => logs.write_checkpoint(@store, put))
 }
 
-// Makes the watermark durable, since there may be no later run to make up a lost count.
+// Makes the watermark durable, since there may be no later run to make up for its loss.
 pub fn Database.close(take self) { (take @watermark_file).close(@store) }

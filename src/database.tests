@@ -71,10 +71,10 @@ fn open_with_two_jobs() -> Database {
   database
 }
 
-test "a job stays forgotten, and its transactions stay counted, in the log and in a checkpoint" {
+test "a job stays forgotten, and its revisions stay counted, in the log and in a checkpoint" {
   var database = open_with_two_jobs()
   database.forget_jobs(Set.of<Text>(["first"]))
-  expect database.store.jobs.keys() == ["second"] and database.store.committed == 9
+  expect database.store.jobs.keys() == ["second"] and database.store.revision == 9
   expect read_and_sync("db") == database.store
 
   database.set_checkpoint_size(0)
@@ -89,7 +89,7 @@ test "a job that's listed again has its counts, from the log and from a checkpoi
   database.set_checkpoint_size(each(0, 1 << 20))
   database.checkpoint_if_due()
   database.relist("first", [7; 32])
-  expect database.store.jobs.keys() == ["second", "first"] and database.store.committed == 9
+  expect database.store.jobs.keys() == ["second", "first"] and database.store.revision == 9
   expect database.store.jobs["first"].committed_count() == 4
     and read_and_sync("db") == database.store
 }
@@ -100,7 +100,7 @@ test "a log in which an earlier program began a forgotten script afresh has the 
   job = Job { digest: [7; 32], total: 9, committed: Map.of_pairs([("ann", 1)]) }
   database.commit(Batch { jobs: [("first", job)] })
   store = read_and_sync("db") else panic("there's a store")
-  expect store.committed == 10 and store.jobs["first"] == job
+  expect store.revision == 10 and store.jobs["first"] == job
   expect store.trace("first", job.digest) is none
 }
 

@@ -23,7 +23,7 @@ pub type Entry =
   | batch(Batch)
   | printed(job: Text)
   | forgotten(jobs: Set<Text>)
-  | unlisted(transactions: Size)
+  | unlisted(revisions: Size)
   | traces(List<(Digest, Trace)>)
   | relisted(job: Text, digest: Digest)
 
@@ -36,7 +36,7 @@ pub fn Entry.apply_to(take self, edit store: Store) {
     :batch(batch) => store.apply(batch)
     :printed(job) => store.drop_report(job)
     :forgotten(jobs) => store.forget_jobs(jobs)
-    :unlisted(transactions) => store.add_unlisted(transactions)
+    :unlisted(revisions) => store.add_unlisted(revisions)
     :traces(traces) => for (digest, trace) in take traces { store.add_trace(digest, trace) }
     :relisted(job, digest) => store.relist(job, digest)
   }
@@ -59,7 +59,7 @@ pub fn replay_entry(edit replayed: Store?, encoded: [u8]) -> Bool {
 // Passes `put` the entries that rebuild this store.
 pub fn write_checkpoint(store: Store, put: fn([u8])) {
   put(bytes.encode(Entry.created(store.keep)))
-  if store.unlisted > 0 { put(bytes.encode(Entry.unlisted(store.unlisted))) }
+  if store.unlisted_revisions > 0 { put(bytes.encode(Entry.unlisted(store.unlisted_revisions))) }
   traces = store.traces.map((digest, trace) => (digest, copy trace))
   if not traces.is_empty() { put(bytes.encode(Entry.traces(traces))) }
   store.dump(records_per_checkpoint_batch, part => put(bytes.encode(Entry.batch(part))))
@@ -82,7 +82,7 @@ pub fn check_files(folder: Path, watermark: Watermark) {
   }
 
   // An empty file by itself is what's left if a store's creation was interrupted.
-  if other_size > 0 or watermark.count > 0 {
+  if other_size > 0 or watermark.revision > 0 {
     fail error.other("the log's file {folder}/{name}.{missing} is missing")
   }
 }
@@ -90,7 +90,7 @@ pub fn check_files(folder: Path, watermark: Watermark) {
 // Replays the log without changing it. Fails if it falls short of the watermark, or else with
 // :missing if there's no log. Returns none if the store's creation was interrupted.
 pub fn replay(folder: Path, watermark: Watermark) -> Store? {
-  claim if succeeds { (result?.committed else 0) >= watermark.count }
+  claim if succeeds { (result?.revision else 0) >= watermark.revision }
 
   check_files(folder, watermark)
   var replayed: Store? = none
@@ -99,6 +99,6 @@ pub fn replay(folder: Path, watermark: Watermark) -> Store? {
     fail e
   }
 
-  watermark.check(folder, replayed?.committed else 0)
+  watermark.check(folder, replayed?.revision else 0)
   replayed
 }

@@ -156,7 +156,7 @@ fn run(folder: Path, script: Script, options: RunOptions) {
   }
 
   db.set_checkpoint_size(options.checkpoint)
-  earlier = db.store.committed
+  first_revision = db.store.revision
   engine.run(edit db, script, policy, report => print(report)) catch e {
     fail match e {
       engine.NameTaken(_) => Failure.refused("job {script.job} was begun by a different script")
@@ -165,7 +165,8 @@ fn run(folder: Path, script: Script, options: RunOptions) {
     }
   }
 
-  committed = db.store.committed - earlier
+  // A run forgets nothing, so each of its revisions is a transaction.
+  committed = db.store.revision - first_revision
   (take db).close()
   print(reports.completion_line(script, committed))
 }

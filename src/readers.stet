@@ -27,7 +27,7 @@ import ./watermarks
 // writer's doing, and says nothing about the store.
 fn try_without_lock(folder: Path) -> Store? {
   claim if succeeds and result is some(store) {
-    any watermarks.read(_) returned watermark { store.committed >= watermark.count }
+    any watermarks.read(_) returned watermark { store.revision >= watermark.revision }
       and last watermarks.read(_) returned latest
       and latest.covers(store)
   }
@@ -58,11 +58,11 @@ fn retry_until_settled(folder: Path) -> Store? {
   }
 
   claim if succeeds {
-    last logs.replay(_, watermark) returned _ and (result?.committed else 0) >= watermark.count
+    last logs.replay(_, watermark) returned _ and (result?.revision else 0) >= watermark.revision
   }
 
   claim if succeeds {
-    any watermarks.read(_) returned watermark { (result?.committed else 0) >= watermark.count }
+    any watermarks.read(_) returned watermark { (result?.revision else 0) >= watermark.revision }
   }
 
   var has_failed = false
@@ -90,7 +90,7 @@ fn retry_until_settled(folder: Path) -> Store? {
 pub fn read_and_sync(folder: Path) -> Store? {
   claim if succeeds { io.sync_tree returned _ }
   claim if succeeds {
-    any watermarks.read(_) returned watermark { (result?.committed else 0) >= watermark.count }
+    any watermarks.read(_) returned watermark { (result?.revision else 0) >= watermark.revision }
   }
 
   store = retry_until_settled(folder)

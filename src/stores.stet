@@ -59,12 +59,13 @@ pub type Store {
   pub readonly records: Map<Text, Record> = Map(),
   pub readonly jobs: Map<Text, Job> = Map(),
   pub readonly traces: Map<Digest, Trace> = Map(),
-  // This counts every transaction that was ever committed, so a watermark can rely on it to grow.
-  pub readonly committed: Size = 0,
-  // These are the ones that no job has: those of forgotten jobs, and one for each `forget_jobs`.
-  pub readonly unlisted: Size = 0,
+  // This goes up by one for each transaction and for each `forget`. It never goes down, so a
+  // watermark can rely on it.
+  pub readonly revision: Size = 0,
+  // These are the ones that no job has: those of forgotten jobs, and of each `forget` itself.
+  pub readonly unlisted_revisions: Size = 0,
 }
-  claim @committed == @unlisted + @jobs.values().sum(job => job.committed.values().sum())
+  claim @revision == @unlisted_revisions + @jobs.values().sum(job => job.committed.values().sum())
 
 pub fn Store.new(keep: Keep) -> Store { Store { keep } }
 
@@ -100,12 +101,12 @@ proof fn forgotten_and_kept(jobs: [MapEntry<Text, Job>], names: Set<Text>) {
     == jobs.sum(job => job.value.committed.values().sum())
 }
 
-// Drops these jobs and their reports, and keeps their traces. That counts as a transaction itself.
+// Removes these jobs and their reports, and keeps their traces. That's a revision itself.
 pub fn Store.forget_jobs(edit self, names: Set<Text>) {
   claim @has_forgotten_jobs(names, old self)
   claim every name in names { not @jobs.has(name) }
   claim identical(@records, old @records) and @keep == old @keep
-  claim @committed == old @committed + 1
+  claim @revision == old @revision + 1
 
   // Each of their scripts leaves a trace, and no earlier trace is dropped.
   claim every name in names {
@@ -120,17 +121,17 @@ pub fn Store.forget_jobs(edit self, names: Set<Text>) {
 
   spec earlier = @jobs.entry_list()
   proof forgotten_and_kept(earlier, names)
-  prove @committed == @unlisted + earlier.sum(job => job.value.committed.values().sum())
+  prove @revision == @unlisted_revisions + earlier.sum(job => job.value.committed.values().sum())
   counts = @jobs.map((name, job) => if names.has(name) { job.committed_count() } else { 0 })
   prove counts.sum()
     == earlier.sum(job => if names.has(job.key) { job.value.committed.values().sum() } else { 0 })
-  @unlisted += counts.sum()
+  @unlisted_revisions += counts.sum()
   @jobs.retain((name, _) => not names.has(name))
   prove identical(@jobs.entry_list(), earlier.filter(job => not names.has(job.key)))
   prove @jobs.values().sum(job => job.committed.values().sum())
     == @jobs.entry_list().sum(job => job.value.committed.values().sum())
-  @unlisted += 1
-  @committed += 1
+  @unlisted_revisions += 1
+  @revision += 1
 }
 
 // Returns the trace that a run of this script goes by. It has none while a job has its name.
@@ -140,21 +141,21 @@ pub fn Store.trace(self, name: Str, digest: Digest) -> read Trace? {
 
 // Lists a job again, last, if it was forgotten before it had finished.
 pub fn Store.relist(edit self, name: Str, digest: Digest) {
-  claim identical(@records, old @records) and @committed == old @committed
+  claim identical(@records, old @records) and @revision == old @revision
   claim if (old self).trace(name, digest) is some(:unfinished(job)) { @jobs.get(name) == job }
 
   some(:unfinished(found)) = @trace(name, digest) else return
   job = copy found
   @traces.swap_remove(digest)
-  @unlisted -= job.committed_count()
+  @unlisted_revisions -= job.committed_count()
   @jobs[name] = job
 }
 
 pub fn Store.add_trace(edit self, digest: Digest, take trace: Trace) { @traces[digest] = trace }
 
-pub fn Store.add_unlisted(edit self, count: Size) {
-  @unlisted += count
-  @committed += count
+pub fn Store.add_unlisted(edit self, revisions: Size) {
+  @unlisted_revisions += revisions
+  @revision += revisions
 }
 
 // Returns the last value that the batch gives a key, before its pieces.
@@ -209,7 +210,7 @@ pub spec fn Store.has_reports_of(self, batch: Batch, earlier: Store) -> Bool {
 }
 
 pub fn Store.apply(edit self, take batch: Batch) {
-  claim @keep == old @keep and @unlisted == old @unlisted
+  claim @keep == old @keep and @unlisted_revisions == old @unlisted_revisions
   claim @has_records_of(old batch, old self)
   claim @has_progress_of(old batch, old self)
   claim @has_reports_of(old batch, old self)
@@ -253,7 +254,7 @@ pub fn Store.apply(edit self, take batch: Batch) {
       report: none,
     })
 
-    @committed += job.advance(progress)
+    @revision += job.advance(progress)
   }
 }
 

@@ -19,7 +19,7 @@ test "a worker that a batch leaves out keeps its count" {
     store.apply(Batch { jobs: [progress(worker, count)] })
   }
 
-  expect store.jobs["monday"].committed_count() == 7 and store.committed == 7
+  expect store.jobs["monday"].committed_count() == 7 and store.revision == 7
 }
 
 test "the jobs that aren't forgotten keep their order, and the store's count goes on growing" {
@@ -27,10 +27,10 @@ test "the jobs that aren't forgotten keep their order, and the store's count goe
   (_, job) = progress("ann", 2)
   store.apply(Batch { jobs: ["a", "b", "c", "d", "e"].map(name => (copy name, copy job)) })
   store.forget_jobs(Set.of<Text>(["c", "a"]))
-  expect store.jobs.keys() == ["b", "d", "e"] and store.committed == 11
+  expect store.jobs.keys() == ["b", "d", "e"] and store.revision == 11
 
   store.apply(Batch { jobs: [("a", progress("bob", 1).1)] })
-  expect store.jobs.keys() == ["b", "d", "e", "a"] and store.committed == 12
+  expect store.jobs.keys() == ["b", "d", "e", "a"] and store.revision == 12
   expect store.jobs["a"].committed.keys() == ["bob"]
 }
 

@@ -1,5 +1,5 @@
 // A log that has lost its end looks like one whose writer crashed. To tell them apart, a file
-// beside the log says how many transactions it's known to hold.
+// beside the log says which revision of the store it's known to hold.
 //
 // The file is written after each of the log's syncs, and is itself synced only when a job is
 // complete. So a crash can leave it behind the log, or torn, but never ahead. That also tells a
@@ -13,28 +13,29 @@ const file_name = "commits.count"
 
 // A part is 0 if the file lacks it, as one from an earlier build lacks all but the first.
 pub data Watermark {
-  count: Size = 0,
+  revision: Size = 0,
   jobs: Size = 0,    // This is how many are listed.
   writer: Size = 0,  // This is the Writer's id, from its first commit until it's closed.
 }
 
 // Says that the store has no change that came after this was written. Every change that a reader
-// can see either raises the count, or leaves it and lists one more job.
+// can see either raises the revision, or leaves it and lists one more job.
 pub fn Watermark.covers(self, store: Store) -> Bool {
-  (store.committed, store.jobs.size) <= (@count, @jobs)
+  (store.revision, store.jobs.size) <= (@revision, @jobs)
 }
 
 pub fn Watermark.has_writer_of(self, other: Watermark) -> Bool {
   @writer != 0 and @writer == other.writer
 }
 
-// Fails if the log gave fewer transactions than this.
+// Fails if the log gave an earlier revision than this. Users never meet that word, so the message
+// counts each `forget` as a transaction.
 pub fn Watermark.check(self, folder: Path, found: Size) {
-  claim fails == (found < @count)
+  claim fails == (found < @revision)
 
-  if found < @count {
+  if found < @revision {
     fail error.other(
-      "the log is damaged: it has {found} of the {@count} transactions that were committed. To go on without the rest, remove {folder}/{file_name}"
+      "the log is damaged: it has {found} of the {@revision} transactions that were committed. To go on without the rest, remove {folder}/{file_name}"
     )
   }
 }
@@ -54,7 +55,7 @@ fn decode(contents: [u8]) -> Size {
 }
 
 fn contents_for(store: Store, writer: Size) -> List<u8> {
-  concat([encode(store.committed), encode(store.jobs.size), encode(writer)])
+  concat([encode(store.revision), encode(store.jobs.size), encode(writer)])
 }
 
 // Call this before reading the log, since a writer may add to both meanwhile.
@@ -67,7 +68,7 @@ pub fn read(folder: Path) -> Watermark {
   }
 
   parts = contents.chunks(part_size).map(part => decode(part))
-  Watermark { count: parts[0], jobs: parts[1], writer: parts[2] }
+  Watermark { revision: parts[0], jobs: parts[1], writer: parts[2] }
 }
 
 // Asks the writer not to compact the log until the result is dropped. Returns none if it can't.
