@@ -14,7 +14,7 @@ import ./worst { Keep }
 pub unique type Database {
   pub readonly store: Store,
   log: wal.BlockingLog,
-  watermark_file: watermarks.Writer,
+  watermark_writer: watermarks.Writer,
   lock: io.Lock,
 }
 
@@ -80,8 +80,8 @@ fn recover(folder: Path, take lock: io.Lock, keep: Keep, watermark: Watermark) -
   watermark.check(folder, replayed?.revision else 0)
   if replayed is none { log.append(bytes.encode(Entry.created(keep))) }
   store = replayed else Store.new(keep)
-  watermark_file = watermarks.open(folder, store)
-  Database { store, log, watermark_file, lock }
+  watermark_writer = watermarks.open(folder, store)
+  Database { store, log, watermark_writer, lock }
 }
 
 // The log is compacted once it has grown by this much, or by the store's size if that's more.
@@ -91,7 +91,7 @@ pub fn Database.set_checkpoint_size(edit self, size: Size) { @log.set_checkpoint
 fn Database.log_and_apply(edit self, take entry: Entry) {
   @log.append(bytes.encode(entry))
   entry.apply_to(edit @store)
-  @watermark_file.set(@store)
+  @watermark_writer.set(@store)
 }
 
 // Makes the batch durable, and only then applies it, which rejoins its pieces. So a kill during the
@@ -149,9 +149,9 @@ pub fn Database.relist(edit self, job: Str, digest: Digest) {
 pub fn Database.checkpoint_if_due(edit self, has_more_phases: Bool = false) {
   claim identical(@store, old @store)
 
-  if has_more_phases and @watermark_file.is_compaction_put_off() { return }
+  if has_more_phases and locks.is_compaction_put_off(@watermark_writer) { return }
   @log.checkpoint_if_due(put => logs.write_checkpoint(@store, put))
 }
 
 // Makes the watermark durable, since there may be no later run to make up for its loss.
-pub fn Database.close(take self) { (take @watermark_file).close(@store) }
+pub fn Database.close(take self) { (take @watermark_writer).close(@store) }

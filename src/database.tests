@@ -42,7 +42,7 @@ test "checkpoints keep the log small, and lose nothing" {
 test "a reader can put off a compaction, but not a commit, until it's done or the job is" {
   var database = open("db", :create(3))
   database.set_checkpoint_size(0)
-  reprieve = watermarks.put_off_compaction("db")
+  reprieve = locks.put_off_compaction("db")
   for _ in 0..20 {
     add_to_total(edit database, 1)
     database.checkpoint_if_due(has_more_phases: true)

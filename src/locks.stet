@@ -1,8 +1,13 @@
-// A writer keeps the store's folder locked for as long as it has the log open. A reader shares that
-// lock only when it can't otherwise trust what it has read.
+// The two locks by which commands share a store. src/readers.stet tells when a reader takes each.
+//
+// - The store's folder. A writer keeps it locked for as long as it has the log open. A reader
+//   shares the lock only when it can't otherwise trust what it has read.
+// - The watermark's file. A reader shares this lock to put off compaction. A writer only takes it
+//   for an instant, to find out whether any reader has it.
 import error
 import io
 import tasks
+import ./watermarks
 
 // Returns none if another process holds it.
 fn try_lock(folder: Path, shared: Bool) -> io.Lock? {
@@ -28,4 +33,22 @@ pub fn lock_to_write(folder: Path) -> io.Lock {
     if has_writer(folder) { fail error.failed("the store has a writer", :busy, :system) }
     _ = tasks.sleep(1ms)
   }
+}
+
+// Asks the writer not to compact the log until the result is dropped. Returns none if it can't.
+pub fn put_off_compaction(folder: Path) -> io.File? {
+  file = io.open("{folder}/{watermarks.file_name}") catch _ { return none }
+  file.lock(0s, shared: true) catch _ { return none }
+  file
+}
+
+pub fn is_compaction_put_off(watermark_writer: watermarks.Writer) -> Bool {
+  {
+    watermark_writer.file.lock(0s)
+    watermark_writer.file.unlock()
+  } catch e {
+    return e.reason is :busy
+  }
+
+  false
 }

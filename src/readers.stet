@@ -68,7 +68,7 @@ fn retry_until_settled(folder: Path) -> Store? {
   var has_failed = false
   loop {
     // Without this, a slow reader might never get through the log between two compactions.
-    _reprieve = if has_failed { watermarks.put_off_compaction(folder) } else { none }
+    _reprieve = if has_failed { locks.put_off_compaction(folder) } else { none }
     confirmed = try_without_lock(folder) catch _ {
       has_failed = true
       none

@@ -9,7 +9,7 @@ import io
 import splitmix
 import ./stores { Store }
 
-const file_name = "commits.count"
+pub const file_name = "commits.count"
 
 // A part is 0 if the file lacks it, as one from an earlier build lacks all but the first.
 pub data Watermark {
@@ -71,14 +71,7 @@ pub fn read(folder: Path) -> Watermark {
   Watermark { revision: parts[0], jobs: parts[1], writer: parts[2] }
 }
 
-// Asks the writer not to compact the log until the result is dropped. Returns none if it can't.
-pub fn put_off_compaction(folder: Path) -> io.File? {
-  file = io.open("{folder}/{file_name}") catch _ { return none }
-  file.lock(0s, shared: true) catch _ { return none }
-  file
-}
-
-pub unique type Writer { folder: Path, file: io.File, id: Size }
+pub unique type Writer { folder: Path, pub readonly file: io.File, id: Size }
 
 // The transactions are already durable, so a failure here mustn't fail their commit.
 fn overwrite(file: io.File, contents: [u8]) {
@@ -97,17 +90,6 @@ pub fn open(folder: Path, recovered: Store) -> Writer {
 }
 
 pub fn Writer.set(self, store: Store) { overwrite(@file, contents_for(store, @id)) }
-
-pub fn Writer.is_compaction_put_off(self) -> Bool {
-  {
-    @file.lock(0s)
-    @file.unlock()
-  } catch e {
-    return e.reason is :busy
-  }
-
-  false
-}
 
 // Makes the count outlast a power cut. It takes a new file, since once a sync of the old one has
 // failed, no later sync can be trusted. As with `set`, a failure loses no transaction.
