@@ -1,9 +1,12 @@
-// A log that has lost its end looks like one whose writer crashed. To tell them apart, a file
-// beside the log says which revision of the store it's known to hold.
+// The watermark is a file beside the log, which says how far the log is known to be committed. It
+// has two uses:
+// - A log that has lost its end looks like one whose writer crashed, but falls short of it.
+// - A reader can tell from it whether the entries that it has read are committed.
 //
-// The file is written after each of the log's syncs, and is itself synced only when a job is
-// complete. So a crash can leave it behind the log, or torn, but never ahead. That also tells a
-// reader which of the log's entries have been committed.
+// The file has three parts, which are the fields of `Watermark`. It's written after each change has
+// been synced to the log, and is itself synced only as a `run` or `forget` completes. So a crash
+// can leave it behind the log, or torn, but never ahead. src/locks.stet also uses the file as a
+// lock.
 import error
 import io
 import splitmix
@@ -30,12 +33,12 @@ pub fn Watermark.has_writer_of(self, other: Watermark) -> Bool {
 
 // Fails if the log gave an earlier revision than this. Users never meet that word, so the message
 // counts each `forget` as a transaction.
-pub fn Watermark.check(self, folder: Path, found: Size) {
-  claim fails == (found < @revision)
+pub fn Watermark.check(self, folder: Path, log_revision: Size) {
+  claim fails == (log_revision < @revision)
 
-  if found < @revision {
+  if log_revision < @revision {
     fail error.other(
-      "the log is damaged: it has {found} of the {@revision} transactions that were committed. To go on without the rest, remove {folder}/{file_name}"
+      "the log is damaged: it has {log_revision} of the {@revision} transactions that were committed. To go on without the rest, remove {folder}/{file_name}"
     )
   }
 }
@@ -43,31 +46,31 @@ pub fn Watermark.check(self, folder: Path, found: Size) {
 const part_size = 16
 
 // The second half is a check on the first. A torn write fails it, and so does a file of zeros.
-fn encode(count: Size) -> List<u8> {
-  concat([u64(count).le_bytes(), (~splitmix.mix(u64(count))).le_bytes()])
+fn encode_part(value: Size) -> List<u8> {
+  concat([u64(value).le_bytes(), (~splitmix.mix(u64(value))).le_bytes()])
 }
 
-// Contents that can't be trusted promise nothing. A Writer only replaces the file's first bytes, so
-// any after those don't count.
-fn decode(contents: [u8]) -> Size {
-  count = Size.of(contents.le64(0) else return 0) else return 0
-  if contents.starts_with(encode(count)) { count } else { 0 }
+// A part that can't be trusted is 0, which promises nothing.
+fn decode_part(part: [u8]) -> Size {
+  value = Size.of(part.le64(0) else return 0) else return 0
+  if part.starts_with(encode_part(value)) { value } else { 0 }
 }
 
 fn contents_for(store: Store, writer: Size) -> List<u8> {
-  concat([encode(store.revision), encode(store.jobs.size), encode(writer)])
+  concat([encode_part(store.revision), encode_part(store.jobs.size), encode_part(writer)])
 }
 
 // Call this before reading the log, since a writer may add to both meanwhile.
 pub fn read(folder: Path) -> Watermark {
   // `io.read` would fail if a writer kept changing the file. Here the parts' checks see to that.
+  // A Writer only replaces the file's first bytes, so any after those are left unread.
   var contents = [u8(0); 3 * part_size]
   _ = io.open("{folder}/{file_name}").read_at(0, edit contents) catch e {
     if e.reason is :missing | :not_folder { return Watermark {} }
     fail error.other("can't read {e.unquoted()}")
   }
 
-  parts = contents.chunks(part_size).map(part => decode(part))
+  parts = contents.chunks(part_size).map(part => decode_part(part))
   Watermark { revision: parts[0], jobs: parts[1], writer: parts[2] }
 }
 
@@ -78,6 +81,10 @@ fn overwrite(file: io.File, contents: [u8]) {
   file.write_at(0, contents) catch e { Log.line("hotsplit: can't update {e.unquoted()}") }
 }
 
+// An id is random so that a reader can tell one writer from the next, and is never 0, which means
+// that there's none. The range keeps it within a Size.
+fn new_writer_id() -> Size { 1 + Random.below(1 << 55) }
+
 // Only the process that has the log open may have its Writer.
 pub fn open(folder: Path, recovered: Store) -> Writer {
   file = io.open_to_write("{folder}/{file_name}", durable: false) catch e {
@@ -86,13 +93,13 @@ pub fn open(folder: Path, recovered: Store) -> Writer {
 
   // The last run may have died between a commit and its watermark.
   overwrite(file, contents_for(recovered, writer: 0))
-  Writer { folder, file, id: 1 + Random.below(1 << 55) }
+  Writer { folder, file, id: new_writer_id() }
 }
 
 pub fn Writer.set(self, store: Store) { overwrite(@file, contents_for(store, @id)) }
 
-// Makes the count outlast a power cut. It takes a new file, since once a sync of the old one has
-// failed, no later sync can be trusted. As with `set`, a failure loses no transaction.
+// Makes the watermark outlast a power cut. It takes a new file, since once a sync of the old one
+// has failed, no later sync can be trusted. As with `set`, a failure loses no transaction.
 pub fn Writer.close(take self, store: Store) {
   io.save("{@folder}/{file_name}", contents_for(store, writer: 0)) catch e {
     Log.line("hotsplit: can't save {e.unquoted()}")
