@@ -1,5 +1,8 @@
-// What a store holds. It changes only by whole batches and by forgetting, in the same way whether a
-// change has just been committed or is being replayed after a crash.
+// What a store holds in memory. It changes by applying a whole batch, dropping a printed report,
+// forgetting jobs or listing one again. Each is done in the same way whether it has just been
+// committed or is being replayed from the log.
+part stores_proofs
+
 import bytes { Bytes }
 import ./records { Piece, Record }
 import ./tallies { Tally }
@@ -76,29 +79,10 @@ pub fn Store.tally(self, key: Str) -> read Tally? { (try (try @records.get(key))
 // Returns the report of the job's last phase, if it may not have been printed.
 pub fn Store.report(self, job: Str) -> Str? { try (try @jobs.get(job)).report }
 
-// Says that the job has no report, and that no other report, record or count has changed.
-pub spec fn Store.has_dropped_report(self, job: Str, earlier: Store) -> Bool {
-  identical(@records, earlier.records) and every name: Text {
-    @report(name) == (if name == job { none } else { earlier.report(name) })
-      and every worker: Text { @progress(name, worker) == earlier.progress(name, worker) }
-  }
-}
-
 pub fn Store.drop_report(edit self, job: Str) {
   claim @has_dropped_report(job, old self)
 
   if edit @jobs.get(job) is some(found) { found.report = none }
-}
-
-// Says that just these jobs are gone, and that the others are as they were, in the same order.
-pub spec fn Store.has_forgotten_jobs(self, names: Set<Text>, earlier: Store) -> Bool {
-  identical(@jobs.entry_list(), earlier.jobs.entry_list().filter(job => not names.has(job.key)))
-}
-
-proof fn forgotten_and_kept(jobs: [MapEntry<Text, Job>], names: Set<Text>) {
-  claim jobs.sum(job => if names.has(job.key) { job.value.committed.values().sum() } else { 0 })
-      + jobs.filter(job => not names.has(job.key)).sum(job => job.value.committed.values().sum())
-    == jobs.sum(job => job.value.committed.values().sum())
 }
 
 // Removes these jobs and their reports, and keeps their traces. That's a revision itself.
@@ -151,62 +135,12 @@ pub fn Store.relist(edit self, name: Str, digest: Digest) {
   @jobs[name] = job
 }
 
+// This and `add_unlisted` restore from a checkpoint what forgotten jobs have left behind.
 pub fn Store.add_trace(edit self, digest: Digest, take trace: Trace) { @traces[digest] = trace }
 
 pub fn Store.add_unlisted(edit self, revisions: Size) {
   @unlisted_revisions += revisions
   @revision += revisions
-}
-
-// Returns the last value that the batch gives a key, before its pieces.
-pub spec fn latest(records: [(Text, Record)], key: Str, earlier: Record) -> Record {
-  (owner, record) = records.last() else return earlier
-  if owner == key { record } else { latest(records[..records.size - 1], key, earlier) }
-}
-
-// Says that each record has the batch's value for it, or else its earlier one, with each of its
-// pieces rejoined once.
-pub spec fn Store.has_records_of(self, batch: Batch, earlier: Store) -> Bool {
-  every key: Text {
-    every bar: Case {
-      view_of(@record(key), bar)
-        == view_of(latest(batch.records, key, earlier.record(key)), bar)
-          .rejoined_all(batch.pieces, key, @keep)
-    }
-  }
-}
-
-// How many of a worker's transactions in a job are committed.
-pub spec fn Store.progress(self, job: Str, worker: Str) -> Int {
-  if @jobs.get(job) is some(found) { found.committed.get(worker) else 0 } else { 0 }
-}
-
-pub spec fn latest_progress(jobs: [(Text, Job)], job: Str, worker: Str, earlier: Int) -> Int {
-  (name, last) = jobs.last() else return earlier
-  if name == job and last.committed.get(worker) is some(count) { return count }
-  latest_progress(jobs[..jobs.size - 1], job, worker, earlier)
-}
-
-// Says that each worker has the batch's count for it, or else its earlier one.
-pub spec fn Store.has_progress_of(self, batch: Batch, earlier: Store) -> Bool {
-  every job: Text {
-    every worker: Text {
-      @progress(job, worker)
-        == latest_progress(batch.jobs, job, worker, earlier.progress(job, worker))
-    }
-  }
-}
-
-pub spec fn latest_report(jobs: [(Text, Job)], job: Str, earlier: Str?) -> Str? {
-  (name, last) = jobs.last() else return earlier
-  if name == job { try last.report } else { latest_report(jobs[..jobs.size - 1], job, earlier) }
-}
-
-// Says that each job has the batch's report for it, or else its earlier one.
-pub spec fn Store.has_reports_of(self, batch: Batch, earlier: Store) -> Bool {
-  every job: Text {
-    @report(job) == latest_report(batch.jobs, job, earlier.report(job))
-  }
 }
 
 pub fn Store.apply(edit self, take batch: Batch) {
