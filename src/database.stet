@@ -6,7 +6,8 @@ import io
 import server/wal
 import ./locks
 import ./logs { Entry }
-import ./stores { Batch, Digest, Store }
+import ./scripts { Digest }
+import ./stores { Batch, Store }
 import ./watermarks { Watermark }
 import ./worst { Keep }
 

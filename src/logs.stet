@@ -3,7 +3,8 @@ import bytes { Bytes }
 import error
 import io
 import server/wal
-import ./stores { Batch, Digest, Store, Trace }
+import ./scripts { Digest }
+import ./stores { Batch, Store, Trace }
 import ./watermarks { Watermark }
 import ./worst { Keep }
 

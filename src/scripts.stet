@@ -8,6 +8,9 @@ import ./delays { Delay }
 import ./records { Kind, Update }
 import ./worst { Case }
 
+// This stands for the whole text of a script, which includes its job's name.
+pub type Digest = [u8; 32]
+
 // A record's position in its script's `keys`.
 pub type KeyId = Size
 
@@ -18,7 +21,7 @@ pub data Worker { name: Text, transactions: List<Transaction> }
 
 pub type Script {
   pub readonly job: Text,
-  pub readonly digest: [u8; 32],
+  pub readonly digest: Digest,
   pub readonly keys: List<Text>,
   pub readonly workers: List<Worker>,
   pub readonly transaction_count: Size,

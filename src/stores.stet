@@ -5,12 +5,10 @@ part stores_proofs
 
 import bytes { Bytes }
 import ./records { Piece, Record }
+import ./scripts { Digest }
 import ./tallies { Tally }
 import ./views { view_of }
 import ./worst { Case, Keep }
-
-// This stands for the whole text of a script, which includes its job's name.
-pub type Digest = [u8; 32]
 
 // How far a script has got. `committed` counts each worker's transactions, from its first.
 pub data Job {
