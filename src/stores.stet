@@ -83,6 +83,13 @@ pub fn Store.drop_report(edit self, job: Str) {
   if edit @jobs.get(job) is some(found) { found.report = none }
 }
 
+// Returns how many transactions these jobs have committed between them.
+fn Store.committed_by(self, names: Set<Text>) -> Int {
+  claim result == named_total(@jobs.entry_list(), names)
+
+  @jobs.map((name, job) => if names.has(name) { job.committed_count() } else { 0 }).sum()
+}
+
 // Removes these jobs and their reports, and keeps their traces. That's a revision itself.
 pub fn Store.forget_jobs(edit self, names: Set<Text>) {
   claim @has_forgotten_jobs(names, old self)
@@ -101,19 +108,10 @@ pub fn Store.forget_jobs(edit self, names: Set<Text>) {
     if @jobs.get(name) is some(job) { @traces[job.digest] = job.trace() }
   }
 
-  spec earlier = @jobs.entry_list()
-  proof forgotten_and_kept(earlier, names)
-  prove @revision == @unlisted_revisions + earlier.sum(job => job.value.committed.values().sum())
-  counts = @jobs.map((name, job) => if names.has(name) { job.committed_count() } else { 0 })
-  prove counts.sum()
-    == earlier.sum(job => if names.has(job.key) { job.value.committed.values().sum() } else { 0 })
-  @unlisted_revisions += counts.sum()
-  @jobs.retain((name, _) => not names.has(name))
-  prove identical(@jobs.entry_list(), earlier.filter(job => not names.has(job.key)))
-  prove @jobs.values().sum(job => job.committed.values().sum())
-    == @jobs.entry_list().sum(job => job.value.committed.values().sum())
-  @unlisted_revisions += 1
+  proof forgotten_and_kept(@jobs, names)
+  @unlisted_revisions += @committed_by(names) + 1
   @revision += 1
+  @jobs.retain((name, _) => not names.has(name))
 }
 
 // Returns the trace that a run of this script goes by. It has none while a job has its name.

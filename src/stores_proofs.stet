@@ -65,8 +65,30 @@ pub spec fn Store.has_forgotten_jobs(self, names: Set<Text>, earlier: Store) -> 
   identical(@jobs.entry_list(), earlier.jobs.entry_list().filter(job => not names.has(job.key)))
 }
 
-proof fn forgotten_and_kept(jobs: [MapEntry<Text, Job>], names: Set<Text>) {
-  claim jobs.sum(job => if names.has(job.key) { job.value.committed.values().sum() } else { 0 })
+// How many transactions the jobs with these names have committed.
+spec fn named_total(jobs: [MapEntry<Text, Job>], names: Set<Text>) -> Int {
+  jobs.sum(job => if names.has(job.key) { job.value.committed.values().sum() } else { 0 })
+}
+
+// Each committed transaction belongs either to a job that's forgotten or to one that's kept.
+proof fn forgotten_and_kept(jobs: Map<Text, Job>, names: Set<Text>) {
+  claim every kept: Map<Text, Job> {
+    if identical(kept.entry_list(), jobs.entry_list().filter(job => not names.has(job.key))) {
+      named_total(jobs.entry_list(), names) + kept.values().sum(job => job.committed.values().sum())
+        == jobs.values().sum(job => job.committed.values().sum())
+    }
+  } by {
+    prove kept.values().sum(job => job.committed.values().sum())
+      == kept.entry_list().sum(job => job.value.committed.values().sum())
+  }
+
+  entries_add_up(jobs.entry_list(), names)
+  prove jobs.values().sum(job => job.committed.values().sum())
+    == jobs.entry_list().sum(job => job.value.committed.values().sum())
+}
+
+proof fn entries_add_up(jobs: [MapEntry<Text, Job>], names: Set<Text>) {
+  claim named_total(jobs, names)
       + jobs.filter(job => not names.has(job.key)).sum(job => job.value.committed.values().sum())
     == jobs.sum(job => job.value.committed.values().sum())
 }
