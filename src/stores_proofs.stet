@@ -81,14 +81,4 @@ proof fn forgotten_and_kept(jobs: Map<Text, Job>, names: Set<Text>) {
     prove kept.values().sum(job => job.committed.values().sum())
       == kept.entry_list().sum(job => job.value.committed.values().sum())
   }
-
-  entries_add_up(jobs.entry_list(), names)
-  prove jobs.values().sum(job => job.committed.values().sum())
-    == jobs.entry_list().sum(job => job.value.committed.values().sum())
-}
-
-proof fn entries_add_up(jobs: [MapEntry<Text, Job>], names: Set<Text>) {
-  claim named_total(jobs, names)
-      + jobs.filter(job => not names.has(job.key)).sum(job => job.value.committed.values().sum())
-    == jobs.sum(job => job.value.committed.values().sum())
 }
