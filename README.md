@@ -1,39 +1,159 @@
 # hotsplit
 
-A transactional store for statistics, for when every writer wants the same few totals. It samples
-the conflicts between workers, and splits the contested records into a private piece for each
-worker. It then alternates between two phases:
+hotsplit stores statistics about delays, such as those of every match that a game's servers host. It's for
+the case where many workers record at once, and all of them want the same few regional totals.
+
+You give it a script of transactions, which add to counts, raise maximums, keep the worst cases and tally
+delays for percentiles. It runs the script's workers on real threads, and keeps the results in a folder,
+which is called a store. When the workers collide on a record, it splits that record into a private piece
+for each of them, and rejoins the pieces later. It reports which records it split, and why.
+
+It's proved that a rejoined record is exact, and that a tally's figures are right. Recovery from a kill or a
+power cut is tested, but not proved. [Proofs and tests](#proofs-and-tests) has the full lists.
+
+## Recording a day's matches
+
+Run these commands from the top of a fresh checkout. The first builds the program as `tmp/main`.
+
+    stet build
+
+A script names a job, and then has one transaction on each line, after the name of the worker that submits it.
+
+    $ cat examples/saturday.txt
+    job saturday
+
+    # Three workers record matches, and a fourth watches one region's totals.
+    ann: add eu.matches 1; tally eu.lag 87; max eu.peak 87; worst eu.slow 87 match-1
+    bob: add eu.matches 1; tally eu.lag 95; max eu.peak 95; worst eu.slow 95 match-2
+    ann: add eu.matches 1; tally eu.lag 40; max eu.peak 40; worst eu.slow 40 match-3
+    eve: add us.matches 1; tally us.lag 20; max us.peak 20; worst us.slow 20 match-4
+    joe: get eu.matches; get eu.lag
+
+Run it on a new store named `data`. So short a script has no real contention, so `--split` asks for two splits.
+
+    $ tmp/main run data examples/saturday.txt --split add:eu.matches --split tally:eu.lag
+    journal: commits wasn't in data, so a new empty one was created there
+    split phase: 4 committed
+      split eu.matches for add (asked for), rejoined 3 updates in 2 pieces
+      split eu.lag for tally (asked for), rejoined 3 updates in 2 pieces
+      joe, line 8: waits for eu.matches
+    joined phase: 1 committed
+      joe, line 8: eu.matches = 3
+      joe, line 8: eu.lag = {count 3, p50 87, p95 95, p99 95, max 95}
+    job saturday is complete: 5 committed now, 0 earlier
+
+The first line, on standard error, only says that the store is new. A run goes in phases, and prints a report
+of each once it's safely on the disk. In the split phase, ann and bob each updated their own pieces of the two
+records, and joe had to wait to read them. The pieces were then rejoined, and joe ran in the joined phase.
+
+Now read the totals, and then the percentiles of each region and of both together.
+
+    $ tmp/main show data
+    eu.lag = {count 3, p50 87, p95 95, p99 95, max 95}
+    eu.matches = 3
+    eu.peak = 95
+    eu.slow = [95 match-2, 87 match-1, 40 match-3]
+    us.lag = {count 1, p50 20, p95 20, p99 20, max 20}
+    us.matches = 1
+    us.peak = 20
+    us.slow = [20 match-4]
+    $ tmp/main percentiles data
+    eu.lag = {count 3, p50 87, p95 95, p99 95, max 95}
+    us.lag = {count 1, p50 20, p95 20, p99 20, max 20}
+    all together = {count 4, p50 40, p95 95, p99 95, max 95}
+
+To add the next day's matches, run a script with another job name on the same store. Running the same script
+again adds nothing.
+
+## Commands
+
+| Command | What it does |
+|-|-|
+| `run STORE SCRIPT` | Runs a script, and creates the store if there's none. After a kill, run it again to resume. `run --help` lists its options. |
+| `show STORE [KEY...]` | Prints these records, or all of them in order. |
+| `percentiles STORE [KEY...]` | Prints these records' tallies, or all of them, and then pools them. See [Percentiles](#percentiles). |
+| `jobs STORE` | Prints how many transactions each job and each of its workers has committed. |
+| `forget STORE JOB...` | Stops listing these jobs, and frees their names. See [Forgetting jobs](#forgetting-jobs). |
+
+The exit code is 1 for a script or a `--keep` that's refused, 2 for a wrong argument or a missing
+script, store or job, 3 if the store fails, is damaged or is in use, and 4 if output was lost.
+
+Only one `run` or `forget` can use a store at a time, and a second fails without waiting for it. `show`,
+`percentiles` and `jobs` work beside either. They print only what's committed, with every phase that was
+reported before they began, and wait for the disk if they have to. A run that's under way never waits for them.
+
+## Scripts
+
+A script begins with `job NAME`. Each later line is one transaction, written
+`WORKER: OPERATION; OPERATION ...`. Blank lines are skipped. So are lines that begin with `#`, even if that
+was meant as part of a worker's name.
+
+Each KEY names a record. A record has a number, a list of worst cases and a tally of delays, and all three
+start out empty.
+
+| Operation | What it does |
+|-|-|
+| `add KEY N` | Adds N to the number. |
+| `max KEY N` | Raises the number to N. |
+| `worst KEY N LABEL` | Offers a case with delay N to the list, which keeps the 10 longest, or `--keep`. |
+| `tally KEY N` | Counts one delay of N in the tally. A negative N is a bad line. |
+| `get KEY` | Prints the record. |
+
+A job's name belongs to the exact text of its script, comments included, until the job is forgotten. Another
+script with that name is refused. Nothing marks a script's end, so one that was cut short may still run, and
+the whole one is then refused.
+
+## Percentiles
+
+`get` and `show` print a tally after any number and list:
+
+    eu = 3 [95 m2] {count 3, p50 87, p95 95, p99 95, max 95}
+
+A tally rounds its delays up to three significant digits, so that it needn't take room for each. 0 to 1000
+stay as they are, 1001 becomes 1010, and 12345 becomes 12400. The count and the max are exact.
+Percentile P is the rounded delay whose rank, from the smallest, is the count times P/100, rounded up. If
+the max is less than that, it's the max. So it's never below the true delay, and at most 1% above it.
+
+`percentiles` prints the tally of each chosen record, in byte order. Its last line pools them, as if all
+their delays had gone into one record.
+
+    $ tmp/main percentiles data us.lag mars eu.lag
+    eu.lag = {count 3, p50 87, p95 95, p99 95, max 95}
+    mars = none
+    us.lag = {count 1, p50 20, p95 20, p99 20, max 20}
+    all together = {count 4, p50 40, p95 95, p99 95, max 95}
+    $ tmp/main percentiles data --prefix eu. --at 99.9 --over 50
+    eu.lag = {count 3, p99.9 95, max 95, over 50: 2}
+    all together = {count 3, p99.9 95, max 95, over 50: 2}
+
+A KEY is always chosen, and prints `none` if it has no tally. With no KEY and no `--prefix`, every record
+that has a tally is chosen. A record is listed and pooled once, however often it was chosen.
+
+| Option | What it does |
+|-|-|
+| `--prefix TEXT` | Also chooses every record that has a tally and whose key begins with TEXT. |
+| `--at P` | Prints percentile P in place of the usual three. P is digits, perhaps with a point and one to three more. It's above 0 and at most 100, and is printed as typed. |
+| `--over N` | Also prints exactly how many delays are above N. N is a whole number of 64 bits, 0 or more, that rounding leaves as it is. |
+
+All three can be repeated, and each `--at` and `--over` is printed in the order given. A wrong P or N
+exits with 2.
+
+## When records are split
+
+A record can be split for any one of the four kinds of update. A run with something to split alternates
+between two phases:
 
 - In a **split phase**, workers update their own pieces without locks. A transaction that reads a
   split record, or brings it another kind of operation, waits.
 - The pieces are then rejoined, and in the **joined phase** every transaction can run.
 
-Workers run on real threads. Each phase is synced to a log in the store's folder, with its report,
-before it's rejoined or printed.
-
-## Running it
-
-Build it with `stet build`, which writes `tmp/main`. Here is [examples/monday.txt](examples/monday.txt),
-with a split forced, since so short a script has no conflicts:
-
-    $ tmp/main run data examples/monday.txt --split add:eu.matches
-    split phase: 3 committed
-      split eu.matches for add (asked for), rejoined 3 updates in 2 pieces
-      cat, line 7: waits for eu.matches
-    joined phase: 1 committed
-      cat, line 7: eu.matches = 3
-      cat, line 7: eu.peak = 95
-    job monday is complete: 4 committed now, 0 earlier
-    $ tmp/main show data
-    eu.matches = 3
-    eu.peak = 95
-    eu.slow = [95 match-2, 87 match-1, 40 match-3]
-
-Given real contention, it finds the records itself. The numbers vary from run to run.
+You can ask for a split with `--split KIND:KEY`. But a run also samples the conflicts between its workers, and
+finds the contested records itself. The numbers here vary from run to run.
 
     $ awk 'BEGIN { print "job busy"; for (i = 0; i < 200000; i++)
         print "w" i % 4 ": add match-" i " " i % 90 "; add us.matches 1" }' > tmp/busy.txt
-    $ tmp/main run data tmp/busy.txt
+    $ tmp/main run tmp/busy tmp/busy.txt
+    journal: commits wasn't in tmp/busy, so a new empty one was created there
     joined phase: 12500 committed
     split phase: 12500 committed
       split us.matches for add (contested: 114 of 114 sampled conflicts were on add), rejoined 12500 updates in 4 pieces
@@ -55,29 +175,21 @@ A few workers with little more than 10,000 between them may also go unsplit, sin
 short to reach `--threshold`. And one long worker can lengthen the default `--phase` so much that the others
 finish in the first phase, before anything is split.
 
-| Command | What it does |
-|-|-|
-| `run STORE SCRIPT` | Runs a script, creating the store if there's none, unless its folder has a store named `from` in it. After a kill, run it again to resume. `run --help` lists its options. |
-| `show STORE [KEY...]` | Prints these records, or all of them in order. |
-| `percentiles STORE [KEY...]` | Prints these records' tallies, or all of them, and then pools them. See [Percentiles](#percentiles). |
-| `jobs STORE` | Prints how many transactions each job and each of its workers has committed. |
-| `forget STORE JOB...` | Stops listing these jobs, and frees their names. See [Forgetting jobs](#forgetting-jobs). |
+## If a run is interrupted
 
-The exit code is 1 for a script or a `--keep` that's refused, 2 for a wrong argument or a missing
-script, store or job, 3 if the store fails, is damaged or is in use, and 4 if output was lost.
+Each phase is synced to a log in the store's folder, with its report, before it's rejoined or printed. So if
+a run fails or is killed, run the same script again, and it resumes where it stopped.
 
-`show`, `percentiles` and `jobs` work beside a run. They print only what's committed, with every phase that
-was reported before they began, and wait for the disk if they have to. A run that's under way never waits
-for them.
+That run first prints the report of the last phase that was committed, unless the store knows that it was
+printed. The report has the readings of its own time, and its first line ends in `earlier`. You may have seen
+it already. After a run that exits with 0, nothing is repeated.
 
-If a run fails or is killed, the job's next run first prints the report of the last phase that was
-committed, unless the store knows that it was printed. That report has the readings of its own time, and
-its first line ends in `earlier`. You may have seen it already. After a run that exits with 0, nothing
-is repeated.
+Here a full disk loses the first report of [examples/monday.txt](examples/monday.txt):
 
-    $ tmp/main run other examples/monday.txt --split add:eu.matches > /dev/full
+    $ tmp/main run tmp/other examples/monday.txt --split add:eu.matches > /dev/full
+    journal: commits wasn't in tmp/other, so a new empty one was created there
     hotsplit: output was lost: standard output: the disk is full
-    $ tmp/main run other examples/monday.txt
+    $ tmp/main run tmp/other examples/monday.txt
     split phase: 3 committed earlier
       split eu.matches for add (asked for), rejoined 3 updates in 2 pieces
       cat, line 7: waits for eu.matches
@@ -86,65 +198,13 @@ is repeated.
       cat, line 7: eu.peak = 95
     job monday is complete: 1 committed now, 3 earlier
 
-## Scripts
-
-A script begins with `job NAME`. Each later line is one transaction, written
-`WORKER: OPERATION; OPERATION ...`. Blank lines, and lines that begin with `#`, are skipped, so a worker's
-name can't begin with one. Nothing marks a script's end, so one that was cut short may still run.
-A record has a number, a list of worst cases and a tally of delays, and all three start out empty.
-
-| Operation | What it does |
-|-|-|
-| `add KEY N` | Adds N to the number. |
-| `max KEY N` | Raises the number to N. |
-| `worst KEY N LABEL` | Offers a case with delay N to the list, which keeps the 10 longest, or `--keep`. |
-| `tally KEY N` | Counts one delay of N in the tally. A negative N is a bad line. |
-| `get KEY` | Prints the record. |
-
-A record can be split for any one of the four kinds of update, by its conflicts or by `--split KIND:KEY`.
-
-## Percentiles
-
-`get` and `show` print a tally after any number and list:
-
-    eu = 3 [95 m2] {count 3, p50 87, p95 95, p99 95, max 95}
-
-A tally rounds its delays up to three significant digits, so that it needn't take room for each. 0 to 1000
-stay as they are, 1001 becomes 1010, and 12345 becomes 12400. The count and the max are exact.
-Percentile P is the rounded delay whose rank, from the smallest, is the count times P/100, rounded up. If
-the max is less than that, it's the max. So it's never below the true delay, and at most 1% above it.
-
-`percentiles` prints the tally of each chosen record, in byte order. Its last line pools them, as if all
-their delays had gone into one record. It reads a store as `show` does, and works beside a run.
-
-    $ tmp/main percentiles data us mars eu
-    eu = {count 3, p50 87, p95 95, p99 95, max 95}
-    mars = none
-    us = {count 1, p50 20, p95 20, p99 20, max 20}
-    all together = {count 4, p50 40, p95 95, p99 95, max 95}
-    $ tmp/main percentiles data --prefix e --at 99.9 --over 50
-    eu = {count 3, p99.9 95, max 95, over 50: 2}
-    all together = {count 3, p99.9 95, max 95, over 50: 2}
-
-A KEY is always chosen, and prints `none` if it has no tally. With no KEY and no `--prefix`, every record
-that has a tally is chosen. A record is listed and pooled once, however often it was chosen.
-
-| Option | What it does |
-|-|-|
-| `--prefix TEXT` | Also chooses every record that has a tally and whose key begins with TEXT. |
-| `--at P` | Prints percentile P in place of the usual three. P is digits, perhaps with a point and one to three more. It's above 0 and at most 100, and is printed as typed. |
-| `--over N` | Also prints exactly how many delays are above N. N is a whole number of 64 bits, 0 or more, that rounding leaves as it is. |
-
-All three can be repeated, and each `--at` and `--over` is printed in the order given. A wrong P or N
-exits with 2.
-
 ## Forgetting jobs
 
 `forget` drops the jobs that you're done with, and prints a line for each, once and in the order given.
+It doesn't warn you if one of them is unfinished.
 
-    $ tmp/main forget data monday busy
-    job monday is forgotten
-    job busy is forgotten
+    $ tmp/main forget data saturday
+    job saturday is forgotten
 
 `jobs` no longer lists them, and what they added to the records stays. Another script with a forgotten
 name is a new job, which is listed last. But the same script, which means exactly the same text, never
@@ -165,9 +225,10 @@ has forgotten all of its jobs or none. Put `--` before a name that begins with a
 If a job's last run failed or was killed, the store may have a report that its next run would have
 printed. `forget` prints such reports first, so that no reading or split is lost.
 
-    $ tmp/main run third examples/monday.txt --split add:eu.matches > /dev/full
+    $ tmp/main run tmp/third examples/monday.txt --split add:eu.matches > /dev/full
+    journal: commits wasn't in tmp/third, so a new empty one was created there
     hotsplit: output was lost: standard output: the disk is full
-    $ tmp/main forget third monday
+    $ tmp/main forget tmp/third monday
     last report of job monday:
     split phase: 3 committed earlier
       split eu.matches for add (asked for), rejoined 3 updates in 2 pieces
