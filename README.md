@@ -235,116 +235,152 @@ printed. `forget` prints such reports first, so that no reading or split is lost
       cat, line 7: waits for eu.matches
     job monday is forgotten
 
-## What's proved
+## If a store is damaged
 
-These rules are proved of the code that runs, except where they name src/laws.stet. They share four gaps:
+A store's log has two files, commits.0 and commits.1. A third, commits.count, says how much was committed.
+Every command refuses a log that has less than that, and exits with 3, since old totals would otherwise pass
+for current ones. [NOTES.md](NOTES.md) says how to accept such a loss, and when one can go unnoticed.
 
-- They stop at the store in memory. That the log, a checkpoint and `show` give back the same, even after
-  a kill or a power cut, is only tested.
-- For a record that isn't split, it's proved that a worker sends it each update once, in the script's order.
-  That the update is applied and stored is only tested. Most records are never split.
-- The text that's printed is only tested. That includes a report having each `get`'s reading, and still
-  having its lines when a later `run` or `forget` prints it.
-- That good scripts and names are accepted, and that a run ends, are only tested.
+If just one of the log's files is lost, every command names it, exits with 3 and changes nothing. Between
+runs that succeed, one of them is a spare of 64 bytes. If that's the one that was lost, so that the other is
+larger, an empty file in its place brings the whole store back.
 
-They also take for granted that running the workers on several cores gives each one's own result, in order.
+## Proofs and tests
+
+The proofs stop at the store in memory, and at the order in which the program logs, applies and prints. What
+comes back from the disk, and the wording of what's printed, are left to the tests. The two lists below have
+the same headings, and any rule that isn't in the first is not proved.
+
+`stet prove --thorough` checks the proofs, and `stet test --thorough --scripts` runs the tests.
+
+### What's proved
+
+These rules are proved of the code that runs. The proofs take for granted that running the workers on
+several cores gives each one's own result, in order.
 
 **Records**
 
-- **Rejoining is exact.** After a phase commits, each split record is what applying each of that phase's
-  committed updates once would have made it (`run_phase` in src/engine.stet). The order of updates of one
-  kind makes no difference (src/laws.stet).
-- `add` and `max` compute the sum and the maximum, and a list keeps exactly the worst cases. That it keeps
-  as many as `--keep` says is only tested.
-- **A tally's figures are right.** Counting a delay, or merging two tallies, gives the tally of just those
-  delays, in any order. Its count, its max and each count over a target are exact. A percentile follows
-  the rule above, so it's never below the true delay or more than 1% above it. All that holds up to the
-  64-bit limit. Reading P and N, and putting the right figure under each name, are only tested.
-- `percentiles` chooses just the records that it should, each once and in byte order. Pooling records gives
-  the tally of all their delays. That the command lists and pools the ones that it chose is only tested.
+- Rejoining is exact. After a phase commits, each split record is what applying each of that phase's
+  committed updates once would have made it (`run_phase` in src/engine.stet).
+- The order of updates of one kind makes no difference (src/laws.stet).
+- A worker sends a record that isn't split each of its updates once, in the script's order.
+- `add` and `max` compute the sum and the maximum, and a list keeps exactly the worst cases.
+
+**Percentiles**
+
+- Counting a delay, or merging two tallies, gives the tally of just those delays, in any order.
+- A tally's count, its max and each count over a target are exact. A percentile follows
+  [its rule](#percentiles), so it's never below the true delay or more than 1% above it. All that holds up to
+  the 64-bit limit.
+- `percentiles` chooses just the records that it should, each once and in byte order.
+- Pooling records gives the tally of all their delays.
 
 **Phases**
 
-- **Split records are left alone.** While a record is split, no worker reads or updates its shared copy,
-  and its pieces are all of one kind. When the phase ends, the shared copy has the rejoined value.
+- While a record is split, no worker reads or updates its shared copy, and its pieces are all of one kind.
+  When the phase ends, the shared copy has the rejoined value.
 - A worker stops short of its turn only at a transaction that has to wait, and notes that line and a record
-  that it waits for. Nothing waits in a joined phase, and a run never has two split phases in a row.
-- A phase's pieces are rejoined, and its report is stored, only after the log has accepted that phase.
-- **A job resumes where it stopped.** Each commit stores how far each worker has got, and a resumed job
-  starts from those counts. A run succeeds only once they cover the whole script, or if the store has
-  that script as finished and forgotten.
+  that it waits for.
+- Nothing waits in a joined phase, and a run never has two split phases in a row.
 - `--phase`, `--sample` and `--threshold` are taken as given, and the default `--phase` is at most 10,000.
   With sampling on and at least 10,000 transactions left, that default is less than the longest worker has
-  left, unless none has more than one. That it's a sixteenth, and that the phases obey these settings, are
-  only tested.
+  left, unless none has more than one.
 
 **Reports**
 
-- **Splits are reported.** A run that succeeds has printed one report for each commit, with a line for
-  every split. That it describes the phase that ran, with the right reasons and numbers, is only tested.
-- **A report is kept until it's printed.** Each commit stores its report, and never in place of another.
-  A run drops a report only after printing it, and succeeds only once its job has none left. Dropping one
-  changes no record, no count and no other job's report.
-- Until its job is complete, a run prints nothing but that job's reports. That a repeat says `earlier` is
-  only tested.
+- A run that succeeds has printed one report for each commit, with a line for every split.
+- Each commit stores its report, and never in place of another. A run drops a report only after printing it,
+  and succeeds only once its job has none left.
+- Dropping a report changes no record, no count and no other job's report.
+- Until its job is complete, a run prints nothing but that job's reports.
 
-**Other commands**
+**Recovery**
 
-- **Forgetting drops just the jobs that were named.** It changes no record, and the other jobs keep their
-  counts, reports and order. It happens only if the store has every one of the names.
-- Forgetting leaves a trace of each job's script, and drops no earlier one. A job that's listed again has
-  the counts in its trace. That a trace is right, and so that no script counts twice, is only tested.
+- A phase's pieces are rejoined, and its report is stored, only after the log has accepted that phase.
+- Each commit stores how far each worker has got, and a resumed job starts from those counts.
+- A run succeeds only once those counts cover the whole script, or if the store has that script as finished
+  and forgotten.
+- Opening or reading a store fails if its log has less than the count that was read from commits.count.
+- A commit or a `forget` updates commits.count only after the log, and a `forget` adds one to the count.
+
+**Forgetting**
+
+- Forgetting drops just the jobs that were named, and happens only if the store has every one of them. It
+  changes no record, and the other jobs keep their counts, reports and order.
+- It leaves a trace of each job's script, and drops no earlier one. A job that's listed again has the counts
+  in its trace.
 - `forget` first prints those jobs' stored reports, and then has the log accept one entry that names them
   all. Only then are they dropped, and until then it prints nothing else.
-- Reading a store for `show`, `percentiles` or `jobs` succeeds only if a sync did. That the sync covers
-  what they print, so that a power cut can't undo it, is only tested. So is that it was committed.
-- Unless its folder can't be locked, they only call a store damaged or missing after taking a lock that
-  keeps writers out. `run` and `forget` take theirs before they read commits.count. That the locks are held
-  for long enough, and so that a sound store is never refused, is only tested.
 
-## What's checked at run time
+**Sharing a store**
 
-Every command refuses a log that has fewer transactions than the store's file commits.count says were
-committed, and exits with 3. NOTES.md has the limits of that. It's proved that opening or reading a
-store fails if it has fewer than the count that was read, that forgetting jobs adds one to the count, and
-that a commit or a `forget` updates the file only after the log. That the right count is written and read
-back is only tested.
+- Reading a store for `show`, `percentiles` or `jobs` succeeds only if a sync did.
+- Unless its folder can't be locked, those three only call a store damaged or missing after taking a lock
+  that keeps writers out. `run` and `forget` take their lock before they read commits.count.
 
-The log has two files, commits.0 and commits.1. If just one is lost, every command names it, exits with 3
-and changes nothing. Between runs that succeed, one of them is a spare of 64 bytes. If that's the one that
-was lost, so that the other is larger, an empty file in its place brings the whole store back.
+### What's only tested
 
-Overflow of a record's 128-bit number stops the program. It would take 2^64 additions. So does
-overflow of a tally's count, or a pool's, which would take 2^63 delays.
+**Records**
 
-## What's only tested
+- An update to a record that isn't split is applied and stored. Most records are never split.
+- The results match running the transactions one at a time, in each worker's order, and a `get` sees whole
+  transactions. The tests compare them with an independent model (src/model.tests).
+- A list keeps as many cases as `--keep` says.
+- Good scripts and names are accepted, and bad ones are refused.
 
-- Recovery, by simulating a kill, a power cut and a failing disk at each file operation, with splits
-  of all four kinds that were asked for. Splits that conflicts caused meet a kill or a full disk at
-  each write and sync of their first phases, with and without a power cut after it. Both are run with
-  and without compaction (src/crashes.tests). test/load.py kills the real program under load.
-- That every reading and split is printed, that a repeat says `earlier`, and that nothing is repeated
-  after a success, with a fault at each file operation, and with drawn sequences of kills, power cuts,
-  failing disks, lost output and other jobs (src/interruptions.tests). That printed reports don't
-  pile up, even if every job is killed.
-- Finding damage, and leaving a refused log as it is, by cutting off, zeroing and changing a log at
-  places all along it, and by removing either of its files. That a finished job's count outlasts a power
-  cut, after a fault at each file operation of an earlier run.
-- That results match running the transactions one at a time, in each worker's order, against an
-  independent model (src/model.tests), and that readers see whole transactions.
-- That the figures are the model's, however the delays are divided among jobs, workers, pieces and records
-  (src/percentiles.tests). That older stores open and keep their unprinted reports, and that a record
-  without a tally is logged just as it was before there were any.
-- That `forget` is all or nothing, and lasts once it's reported, with a fault at each file operation and
-  beside other commands. That it creates no store. That drawn sequences of runs, lost output, forgets and
-  power cuts leave the jobs that a model has, and count each script once (src/forgetting.tests).
-- That a reader prints a state that was committed, with every phase reported before it began, wherever
-  the `run` or `forget` beside it is, and whether that goes on, fails or is killed (src/readers.tests).
-  test/slow_reads.py slows down the real program's reads beside a run, if strace is there.
-- Sampling, the choice of what to split, `--checkpoint`, parsing, and two commands at once. That finished
-  work doesn't slow down later phases (test/speed.py).
+**Percentiles**
 
-## Speed
+- P and N are read correctly, and each figure is printed under its own name.
+- The command lists and pools the records that it chose.
+- The printed figures are the model's, however the delays are divided among jobs, workers, pieces and records
+  (src/percentiles.tests).
+
+**Phases**
+
+- Conflicts are sampled, and the right records are split (src/splitting.tests).
+- The default `--phase` is a sixteenth, and the phases obey `--phase`, `--sample` and `--threshold`.
+- A run ends, and finished work doesn't slow down its later phases (test/speed.py).
+
+**Reports**
+
+- The text that any command prints is right.
+- A report describes the phase that ran, with each `get`'s reading and the right reasons and numbers. It still
+  has its lines when a later `run` or `forget` prints it.
+- Every reading and split is printed, a repeat says `earlier`, and nothing is repeated after a success. The
+  tests put a fault at each file operation, and draw sequences of kills, power cuts, failing disks, lost output
+  and other jobs (src/interruptions.tests).
+- Printed reports don't pile up, even if every job is killed.
+
+**Recovery**
+
+- The log, a checkpoint and `show` give back what was in memory, even after a kill or a power cut. Splits that
+  were asked for meet a kill, a power cut and a failing disk at each file operation. Splits that conflicts
+  caused meet a kill or a full disk at each write and sync of their first phases, with and without a power cut
+  after it. Both are run for all four kinds, with and without compaction (src/crashes.tests). test/load.py
+  kills the real program under load.
+- The right count is written to commits.count and read back, and a finished job's count outlasts a power cut.
+- Damage is found, and a refused log is left as it is. The tests cut off, zero and change a log at places all
+  along it, and remove either of its files (src/damage.tests).
+- The log is compacted as `--checkpoint` says.
+- Older stores open and keep their unprinted reports (src/old_stores.tests). A record without a tally is
+  logged just as it was before there were any.
+
+**Forgetting**
+
+- A trace is right, and so no script counts twice. Drawn sequences of runs, lost output, forgets and power
+  cuts leave the jobs that a model has (src/forgetting.tests).
+- `forget` is all or nothing, and lasts once it's reported, with a fault at each file operation and beside
+  other commands. It creates no store.
+
+**Sharing a store**
+
+- A reader prints a state that was committed, with every phase reported before it began. The `run` or `forget`
+  beside it may be at any point, and may go on, fail or be killed (src/readers.tests).
+- A reader's sync covers what it prints, so a power cut can't undo that.
+- The locks are held for long enough, so a sound store is never refused, and two runs at once count nothing
+  twice. test/slow_reads.py slows down the real program's reads beside a run, if strace is there.
+
+## Speed and limits
 
 On four cores, two million transactions that each update three hot records take 2.0 s, against
 2.6 s with `--sample 0`, which turns detection off. Loading the script is 1.6 s of each. The store
@@ -364,3 +400,8 @@ proportion to the tally's counts, up to 70 µs. `percentiles` takes 1.3 s for a 
 
 One `forget` of 3,000 jobs takes 0.02 s. Name many jobs at once if you can: until the log is next compacted,
 each `forget` adds about 0.01 ms per thousand jobs in the store to every reading of it.
+
+Overflow of a record's 128-bit number stops the program. It would take 2^64 additions. So does
+overflow of a tally's count, or a pool's, which would take 2^63 delays.
+
+`run` can't create a store in a folder that already has a store named `from` in it.
