@@ -384,11 +384,15 @@ several cores gives each one's own result, in order.
 
 On four cores, two million transactions that each update three hot records take 2.0 s, against
 2.6 s with `--sample 0`, which turns detection off. Loading the script is 1.6 s of each. The store
-and the script are held in memory, which came to 590 MB for that run. Inserting a case takes time in
-proportion to `--keep`, which starts to show beyond some thousands. A run reads the store's log twice
-before it starts, which takes 0.7 s for two million records. Reports go through the log, so a job that
-prints 150 MB of readings takes 1.7 s, of which about 0.5 s is for logging them. A phase's report is held in
-memory about five times over. Thousands of `--split` options are slow: 20,000 on a million records take 37 s.
+and the script are held in memory, which came to 590 MB for that run. A run reads the store's log twice
+before it starts, which takes 0.7 s for two million records.
+
+Reports go through the log, so a job that prints 150 MB of readings takes 1.7 s, of which about 0.5 s is for
+logging them. A phase's report is held in memory about five times over, so one of 1.2 GB takes 6 GB.
+
+Inserting a case takes time in proportion to `--keep`, which starts to show beyond some thousands: a million
+cases take 19 s with `--keep 100000`. Thousands of `--split` options are slow too: 20,000 on a million records
+take 37 s.
 
 Workers that have finished cost later phases nothing. With `--phase 25`, a million one-line workers and one
 with a million lines take 5.0 s together, and 1.6 s and 3.2 s apart. After a kill, or on a store that an
@@ -396,7 +400,8 @@ earlier build wrote last, `show`, `percentiles` and `jobs` may read the log twic
 
 A tally has a count for each rounded delay that it has seen, and there are about 15,000 of those in all.
 Two million delays in one record take 0.5 s, or 1.2 s if they're of every size. A `get` takes time in
-proportion to the tally's counts, up to 70 µs. `percentiles` takes 1.3 s for a million records.
+proportion to the tally's counts, up to 70 µs. `percentiles` takes 1.3 s for a million records. Short phases
+are slow with many large tallies: two million delays in 300 of them take 26 s with `--phase 100`.
 
 One `forget` of 3,000 jobs takes 0.02 s. Name many jobs at once if you can: until the log is next compacted,
 each `forget` adds about 0.01 ms per thousand jobs in the store to every reading of it.
