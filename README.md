@@ -410,3 +410,13 @@ Overflow of a record's 128-bit number stops the program. It would take 2^64 addi
 overflow of a tally's count, or a pool's, which would take 2^63 delays.
 
 `run` can't create a store in a folder that already has a store named `from` in it.
+
+## The code
+
+- src/main.stet is the command. src/scripts.stet reads a script, and src/reports.stet words what's printed.
+- src/engine.stet runs a job in phases. src/turns.stet is one worker's part of a phase, and src/planner.stet
+  decides what the next one splits.
+- src/stores.stet is a store in memory, and src/logs.stet is its format on the disk. src/database.stet writes
+  it, and src/readers.stet tells how other commands read it meanwhile.
+- The tests of whole commands have a file for each subject, such as src/damage.tests. They share
+  src/harness.tests, src/probes.tests and src/samples.tests.
