@@ -299,6 +299,10 @@ pub fn run<E>(
       workers.has(at) or running.committed[at] >= worker.transactions.size
     }
 
+    // The report that's dropped once no worker is left is the one that the log is told of.
+    invariant Database.drop_report never called
+      or (last Database.drop_report(_, _, is_final) returned _ and is_final == workers.is_empty())
+
     ended = running.run_phase(edit database, workers, plan.phase)
     workers.retain(worker => running.is_unfinished(worker))
     print(database.store.report(script.job) else panic("a phase is committed with its report"))
