@@ -77,8 +77,5 @@ proof fn forgotten_and_kept(jobs: Map<Text, Job>, names: Set<Text>) {
       named_total(jobs.entry_list(), names) + kept.values().sum(job => job.committed.values().sum())
         == jobs.values().sum(job => job.committed.values().sum())
     }
-  } by {
-    prove kept.values().sum(job => job.committed.values().sum())
-      == kept.entry_list().sum(job => job.value.committed.values().sum())
   }
 }
